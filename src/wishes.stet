@@ -1,0 +1,56 @@
+// A reader's ranked wishes, and the label that an answer earns.
+import ./millis { Millis }
+
+// Notes that are less than `under` old, or of any age if that's none, in `within` or less.
+pub data Wish { under: Millis?, within: Millis }
+
+// A position in a list of wishes. The most wanted wish is at 0.
+pub type Rank = Size
+
+// What a reader can show about an answer at the moment that it's handed over.
+pub data Evidence {
+  age: Millis?,   // No edit older than this is missing. It's none if nobody can say.
+  delay: Millis,  // The whole wait, including attempts that came to nothing.
+}
+
+// `as_of` was read from a writer's clock and `now` from the reader's, so the age allows for the two
+// being up to `skew` apart.
+pub fn oldest_possible_age(as_of: Millis?, now: Millis, skew: Millis) -> Millis? {
+  now - (try as_of) + skew
+}
+
+pub fn Wish.is_met_by(self, evidence: Evidence) -> Bool {
+  claim result == satisfies(evidence, self)
+
+  if evidence.delay > @within { return false }
+  limit = @under else return true
+  evidence.age is some(age) and age < limit
+}
+
+pub spec fn satisfies(evidence: Evidence, wish: Wish) -> Bool {
+  is_fresh_enough = match (wish.under, evidence.age) {
+    (none, _) => true
+    (some(_), none) => false
+    (some(limit), some(age)) => age < limit
+  }
+
+  is_fresh_enough and evidence.delay <= wish.within
+}
+
+// Returns the highest-ranked wish that the evidence meets, or none if it meets no wish.
+pub fn label(wishes: [Wish], evidence: Evidence) -> Rank? {
+  claim (result is none) == every wish in wishes { not satisfies(evidence, wish) }
+  claim if result is some(rank) { rank < wishes.size and satisfies(evidence, wishes[rank]) }
+  claim if result is some(rank) {
+    every higher in 0..rank { not satisfies(evidence, wishes[higher]) }
+  }
+
+  wishes.find_where(wish => wish.is_met_by(evidence))
+}
+
+pub Wish is Shown {
+  fn text(self) -> Text {
+    notes = if @under is some(limit) { "notes under {millis.text(limit)} old" } else { "any notes" }
+    "{notes} within {millis.text(@within)}"
+  }
+}
