@@ -82,6 +82,8 @@ pub fn Feed.add(edit self, batch: Batch) {
     if (old self).is_true_to(history) and batch.is_true_to(history) { @is_true_to(history) }
   }
 
+  claim if batch.first == (old @edits).size { @edits == old @edits + batch.edits }
+
   if batch.first > @edits.size { return }
 
   held = @edits.size - batch.first

@@ -1,0 +1,169 @@
+// The rules that a replica follows. It's given its clock's reading, and never touches a network.
+//
+// Replicas pull news from each other, and pass on what they've heard from any writer. A writer's
+// silence says nothing, so each one also vouches for the times when it made no edits.
+import ./feeds { Batch, Edit, Feed, Writer }
+import ./millis { Millis }
+
+pub type Replica {
+  pub readonly own: Writer?,       // It's none for a mirror, which takes no edits.
+  pub readonly feeds: List<Feed>,  // one for each writer
+}
+
+// A note, or none if the sample has none, which reflects every edit made before `as_of`.
+pub data Answer { note: Edit?, as_of: Millis? }
+
+// `histories` has, for each writer, every edit that it has made or will make.
+pub spec fn Replica.is_true_to(self, histories: [List<Edit>]) -> Bool {
+  histories.size == @feeds.size
+    and every writer in 0..@feeds.size { @feeds[writer].is_true_to(histories[writer]) }
+}
+
+pub spec fn news_is_true_to(news: [Batch], histories: [List<Edit>]) -> Bool {
+  histories.size == news.size
+    and every writer in 0..news.size { news[writer].is_true_to(histories[writer]) }
+}
+
+pub fn Replica.new(writer_count: Size, own: Writer?) -> Replica {
+  require writer_count > 0
+  claim every histories: List<List<Edit>> {
+    if histories.size == writer_count { result.is_true_to(histories) }
+  }
+
+  Replica { own, feeds: List.filled(writer_count, Feed.new()) }
+}
+
+// Returns the time of the oldest news from any writer, or none if one has never been heard from.
+pub fn Replica.as_of(self) -> Millis? {
+  require @feeds.size > 0
+  claim (result is none) == any feed in @feeds { feed.through is none }
+  claim if result is some(oldest) {
+    every feed in @feeds { feed.through is some(time) and oldest <= time }
+  }
+
+  claim if result is some(oldest) {
+    any feed in @feeds { feed.through == oldest }
+  }
+
+  var oldest = try @feeds[0].through
+  for feed in @feeds { oldest = min(oldest, try feed.through) }
+  oldest
+}
+
+// Returns the winning edit among those that this replica holds.
+fn Replica.note(self, sample: Str) -> Edit? {
+  claim every feed in @feeds {
+    if feed.winners.get(sample) is some(winner) { result is some(note) and not winner.beats(note) }
+  }
+
+  var note: Edit? = none
+  for feed in @feeds {
+    winner = feed.winners.get(sample) else continue
+    if note is some(best) and not winner.beats(best) { continue }
+    note = winner
+  }
+
+  note
+}
+
+// Call `vouch` first, or a writer will seem no fresher than its own last edit.
+pub fn Replica.answer(self, sample: Str) -> Answer {
+  claim result.as_of == @as_of()
+
+  // No edit from before `as_of`, by any writer, is missing from the note.
+  claim every histories: List<List<Edit>> {
+    if @is_true_to(histories) and result.as_of is some(as_of) {
+      every history in histories {
+        every change in history {
+          if change.sample == sample and change.made_at < as_of {
+            result.note is some(note) and not change.beats(note)
+          }
+        }
+      }
+    }
+  }
+
+  Answer { note: @note(sample), as_of: @as_of() }
+}
+
+// Records that this replica has all of its own edits so far. That stays true as long as its clock
+// never runs backward, which is what `reaches` says below.
+pub fn Replica.vouch(edit self, now: Millis) {
+  claim every histories: List<List<Edit>> {
+    if (old self).is_true_to(histories)
+        and @own is some(own)
+        and feeds.reaches(histories[own], (old @feeds)[own].edits.size, now) {
+      @is_true_to(histories)
+    }
+  }
+
+  own = @own else return
+  @feeds[own].add(Batch { first: @feeds[own].edits.size, edits: [], through: now })
+}
+
+// Makes an edit, and saves it before anyone can hear of it. Its version is normally the time, but
+// always beats the note that it replaces, even if that came from a clock that's ahead.
+pub fn Replica.write(edit self, sample: Str, text: Str, now: Millis) -> Edit {
+  claim if (old self).note(sample) is some(replaced) { result.beats(replaced) }
+  claim result.sample == sample and result.text == text and result.made_at == now
+  claim @own == result.writer
+  claim @feeds[result.writer].edits == (old @feeds)[result.writer].edits + [result]
+  claim @feeds[result.writer].saved_count == @feeds[result.writer].edits.size
+  claim every histories: List<List<Edit>> {
+    if (old self).is_true_to(histories)
+        and histories[result.writer].get((old @feeds)[result.writer].edits.size) == result {
+      @is_true_to(histories)
+    }
+  }
+
+  writer = @own else panic("a mirror takes no edits")
+  version = if @note(sample) is some(replaced) { max(now, replaced.version + 1) } else { now }
+  change = Edit { sample, text, writer, made_at: now, version }
+  edit feed = @feeds[writer]
+  feed.add(Batch { first: feed.edits.size, edits: [change], through: none })
+  feed.save()
+  change
+}
+
+// Returns how many edits this replica holds from each writer, to ask a peer for the rest.
+pub fn Replica.counts(self) -> List<Size> { @feeds.map(feed => feed.edits.size) }
+
+pub fn Replica.news_after(self, counts: [Size]) -> List<Batch> {
+  require counts.size == @feeds.size
+  claim every histories: List<List<Edit>> {
+    if @is_true_to(histories) { news_is_true_to(result, histories) }
+  }
+
+  List.filled_by(@feeds.size, writer => @feeds[writer].batch_after(counts[writer]))
+}
+
+// News stays in memory until the next `save`.
+pub fn Replica.hear(edit self, news: [Batch]) {
+  require news.size == @feeds.size
+  claim every histories: List<List<Edit>> {
+    if (old self).is_true_to(histories) and news_is_true_to(news, histories) {
+      @is_true_to(histories)
+    }
+  }
+
+  for writer, batch in news { @feeds[writer].add(batch) }
+}
+
+pub fn Replica.save(edit self) {
+  claim every histories: List<List<Edit>> {
+    if (old self).is_true_to(histories) { @is_true_to(histories) }
+  }
+
+  for edit feed in @feeds { feed.save() }
+}
+
+// Forgets whatever hasn't been saved.
+pub fn Replica.crash(edit self) {
+  claim every histories: List<List<Edit>> {
+    if (old self).is_true_to(histories) { @is_true_to(histories) }
+  }
+
+  claim every writer, feed in old @feeds { @feeds[writer].edits == feed.edits[..feed.saved_count] }
+
+  for edit feed in @feeds { feed.crash() }
+}

@@ -1,0 +1,117 @@
+fn Replica.pull_from(edit self, edit peer: Replica, now: Millis) {
+  peer.vouch(now)
+  @hear(peer.news_after(@counts()))
+}
+
+fn Replica.text_of(self, sample: Str) -> Text? { @answer(sample).note.map(note => note.text) }
+
+test "a replica is only as fresh as its oldest news from any writer" {
+  var lab = Replica.new(2, 0), home = Replica.new(2, 1)
+  lab.vouch(100)
+  expect lab.as_of() is none
+
+  lab.pull_from(edit home, 200)
+  lab.vouch(90_000)
+  _ = lab.write("quartz", "mounted", 90_000)
+  expect lab.as_of() == 200
+}
+
+test "news that's passed on keeps its writer's time" {
+  var lab = Replica.new(1, 0), near = Replica.new(1, none), far = Replica.new(1, none)
+  _ = lab.write("quartz", "mounted", 50)
+  near.pull_from(edit lab, 100)
+  far.pull_from(edit near, 5000)
+  expect far.as_of() == 100 and far.text_of("quartz") == "mounted"
+  expect far.text_of("opal") is none
+}
+
+test "a correction wins, even if it's made by a clock that's behind" {
+  var lab = Replica.new(2, 0), home = Replica.new(2, 1)
+  _ = home.write("quartz", "300 K", 9000)
+  lab.pull_from(edit home, 9000)
+  _ = lab.write("quartz", "100 K", 8000)
+  home.pull_from(edit lab, 8000)
+  expect lab.text_of("quartz") == "100 K" and home.text_of("quartz") == "100 K"
+}
+
+test "edits at the same instant have one winner everywhere" {
+  var lab = Replica.new(2, 0), home = Replica.new(2, 1)
+  _ = lab.write("quartz", "cracked", 10)
+  _ = home.write("quartz", "intact", 10)
+  lab.pull_from(edit home, 20)
+  home.pull_from(edit lab, 20)
+  expect lab.text_of("quartz") == "intact" and home.text_of("quartz") == "intact"
+}
+
+test "a crash keeps a replica's own edits, and forgets unsaved news" {
+  var lab = Replica.new(2, 0), home = Replica.new(2, 1)
+  _ = home.write("opal", "shipped", 10)
+  lab.pull_from(edit home, 20)
+  _ = lab.write("quartz", "mounted", 30)
+  lab.crash()
+  lab.vouch(40)
+  expect lab.text_of("quartz") == "mounted"
+  expect lab.answer("opal") == Answer { note: none, as_of: none }
+}
+
+type Site = Int where 0 <= it <= 2  // Site 2 is a mirror.
+type Sample = quartz | opal
+
+// News stays in the air once it's sent, so it can arrive late, twice or never.
+type Step =
+  | write(Bool, Sample)
+  | send(from: Site, to: Site)
+  | deliver(u8)
+  | save(Site)
+  | crash(Site)
+
+test "whatever is lost, repeated or crashes, answers are as fresh as they say" (steps: List<Step>) {
+  var replicas: List<Replica> = [Replica.new(2, 0), Replica.new(2, 1), Replica.new(2, none)]
+  var made = List<Edit>(), in_the_air = List<(Site, List<Batch>)>()
+  for site in 0..3 { pull_from_all(edit replicas, site, 0) }
+
+  for now, step in steps {
+    match step {
+      :write(is_second, sample) => {
+        made.push(replicas[if is_second { 1 } else { 0 }].write(sample.name, "at {now}", now))
+      }
+      :send(from, to) => {
+        replicas[from].vouch(now)
+        in_the_air.push((to, replicas[from].news_after(replicas[to].counts())))
+      }
+      :deliver(choice) => if not in_the_air.is_empty() {
+        (to, news) = in_the_air[Int(choice) % in_the_air.size]
+        replicas[to].hear(news)
+      }
+      :save(site) => replicas[site].save()
+      :crash(site) => replicas[site].crash()
+    }
+
+    for edit replica in replicas {
+      replica.vouch(now)
+      for change in made {
+        answer = replica.answer(change.sample)
+        if answer.as_of is some(as_of) and change.made_at < as_of {
+          expect answer.note is some(note) and made.has(note) and note.version >= change.version
+        }
+      }
+    }
+  }
+
+  for site in 0..3 { pull_from_all(edit replicas, site, steps.size) }
+  for sample in Sample.all {
+    winner = made
+      .filter(change => change.sample == sample.name)
+      .sorted_by(change => (change.version, change.writer))
+      .last()
+    for replica in replicas { expect replica.answer(sample.name).note == winner }
+  }
+}
+
+fn pull_from_all(edit replicas: List<Replica>, site: Int, now: Millis) {
+  for peer in 0..replicas.size {
+    if peer != site {
+      replicas.edit_two(site, peer, (to, from) => to.pull_from(edit from, now))
+    }
+  }
+}
