@@ -1,0 +1,164 @@
+// The promises of one read: what it may hand over, with which label, and how long it may go on.
+// Nothing here depends on an estimate, or on which replicas were asked.
+import ./feeds { Edit }
+import ./millis { Millis }
+import ./replica { Answer }
+import ./wishes { Evidence, Rank, Wish, satisfies }
+
+// A position in a reader's own list of the replicas that it can reach.
+pub type Source = Size
+
+pub data Reply { source: Source, answer: Answer }
+
+pub type Read {
+  pub readonly wishes: List<Wish>,
+  pub readonly skew: Millis,
+  pub readonly started_at: Millis,
+
+  // Delay is measured when the read ends, so it's the same for all replies and the freshest is
+  // best.
+  pub readonly freshest: Reply? = none,
+}
+
+// A failure has the evidence that fell short, if any reply came, but never the notes.
+pub type Outcome = met(Delivery) | failed(delay: Millis, closest: Evidence?)
+
+pub data Delivery { rank: Rank, evidence: Evidence, source: Source, note: Edit? }
+
+pub fn Read.new(wishes: [Wish], skew: Millis, now: Millis) -> Read {
+  claim result.wishes == wishes and result.skew == skew and result.started_at == now
+  claim result.freshest is none
+
+  Read { wishes: copy wishes, skew, started_at: now }
+}
+
+pub fn Read.evidence(self, answer: Answer, now: Millis) -> Evidence {
+  claim result.delay == now - @started_at
+  claim match answer.as_of {
+    some(as_of) => result.age is some(age) and age == now - as_of + @skew
+    none => result.age is none
+  }
+
+  Evidence { age: wishes.oldest_possible_age(answer.as_of, now, @skew), delay: now - @started_at }
+}
+
+// Whether `answer` would meet `wish` if it were handed over at `now`.
+pub spec fn Read.would_meet(self, answer: Answer, wish: Wish, now: Int) -> Bool {
+  is_fresh_enough = match (wish.under, answer.as_of) {
+    (none, _) => true
+    (some(_), none) => false
+    (some(limit), some(as_of)) => now - as_of + @skew < limit
+  }
+
+  is_fresh_enough and now - @started_at <= wish.within
+}
+
+pub spec fn Read.can_meet(self, wish: Wish, now: Int) -> Bool {
+  @freshest is some(reply) and @would_meet(reply.answer, wish, now)
+}
+
+pub fn Read.receive(edit self, reply: Reply) {
+  claim @wishes == old @wishes and @skew == old @skew and @started_at == old @started_at
+  claim @freshest == reply or @freshest == old @freshest
+
+  // Whatever either answer could have met, the one that's kept can meet.
+  claim every wish in @wishes {
+    every now: Int {
+      if (old self).can_meet(wish, now) or @would_meet(reply.answer, wish, now) {
+        @can_meet(wish, now)
+      }
+    }
+  }
+
+  if @freshest is some(kept) and not is_fresher(reply.answer, kept.answer) { return }
+  @freshest = reply
+}
+
+fn is_fresher(answer: Answer, other: Answer) -> Bool {
+  as_of = answer.as_of else return false
+  other_as_of = other.as_of else return true
+  as_of > other_as_of
+}
+
+// Returns the label that the answer in hand would get now.
+pub fn Read.label(self, now: Millis) -> Rank? {
+  claim (result is none) == every wish in @wishes { not @can_meet(wish, now) }
+  claim if result is some(rank) { @is_highest_met(rank, now) }
+
+  reply = try @freshest
+  wishes.label(@wishes, @evidence(reply.answer, now))
+}
+
+pub spec fn Read.is_highest_met(self, rank: Int, now: Int) -> Bool {
+  0 <= rank < @wishes.size
+    and @can_meet(@wishes[rank], now)
+    and every higher in 0..rank { not @can_meet(@wishes[higher], now) }
+}
+
+// Returns when the read has to end, if no better answer comes: once it's too late for any wish
+// above the one in hand, and at the latest just before that one would lapse.
+pub fn Read.cutoff(self, now: Millis) -> Millis {
+  claim result >= now
+  claim result == now or any wish in @wishes { result <= @started_at + wish.within }
+  claim if @label(now) is some(rank) { @can_meet(@wishes[rank], result) }
+
+  // With nothing in hand, it doesn't give up while there's time for any wish.
+  claim if @label(now) is none {
+    every wish in @wishes { result >= @started_at + wish.within }
+  }
+
+  (some(rank), some(reply)) = (@label(now), @freshest) else return @last_deadline(@wishes, now)
+  wish = @wishes[rank]
+  var cutoff = min(@last_deadline(@wishes[..rank], now), @started_at + wish.within)
+  if wish.under is some(limit) and reply.answer.as_of is some(as_of) {
+    cutoff = min(cutoff, as_of - @skew + limit - 1)
+  }
+
+  cutoff
+}
+
+fn Read.last_deadline(self, among: [Wish], now: Millis) -> Millis {
+  var last = now
+  for wish in among { last = max(last, @started_at + wish.within) }
+  last
+}
+
+// Returns what the reader is told if the read ends now.
+pub fn Read.outcome(self, now: Millis) -> Outcome {
+  claim (result is :failed(_, _)) == every wish in @wishes { not @can_meet(wish, now) }
+  claim if result is :met(delivery) {
+    @is_highest_met(delivery.rank, now)
+      and satisfies(delivery.evidence, @wishes[delivery.rank])
+      and @freshest is some(reply)
+      and delivery.note == reply.answer.note
+      and delivery.source == reply.source
+      and delivery.evidence == @evidence(reply.answer, now)
+  }
+
+  reply = @freshest else return :failed(now - @started_at, none)
+  evidence = @evidence(reply.answer, now)
+  rank = @label(now) else return :failed(evidence.delay, evidence)
+  :met(Delivery { rank, evidence, source: reply.source, note: reply.answer.note })
+}
+
+// The harm that a label guards against: being told that notes are fresh when they lack an old edit.
+// `made` is when the edit was made by the reader's clock, which may differ from its writer's.
+pub proof fn no_old_edit_is_missing(
+  server: replica.Replica,
+  histories: List<List<Edit>>,
+  writer: Size,
+  change: Edit,
+  made: Millis,
+  asked: Read,
+  now: Millis,
+) {
+  require server.is_true_to(histories), writer < histories.size, histories[writer].has(change)
+  require asked.freshest is some(reply) and reply.answer == server.answer(change.sample)
+  require change.made_at - made <= asked.skew
+
+  claim if asked.outcome(now) is :met(delivery)
+      and asked.wishes[delivery.rank].under is some(limit)
+      and now - made >= limit {
+    delivery.note is some(note) and not change.beats(note)
+  }
+}

@@ -1,0 +1,46 @@
+const ranked: List<Wish> = [
+  Wish { under: 1000, within: 500 },
+  Wish { under: 60_000, within: 300 },
+  Wish { under: none, within: 200 },
+]
+
+// Returns a read that began at 100 seconds, and has had a reply with each of these times.
+fn read_with(times: [Millis?], skew: Millis = 0) -> Read {
+  var asked = Read.new(ranked, skew, 100_000)
+  for source, as_of in times {
+    asked.receive(Reply { source, answer: Answer { note: none, as_of } })
+  }
+
+  asked
+}
+
+test "the freshest reply is handed over, in whichever order they came" {
+  expect read_with([none, 99_500, 50_000, none]).outcome(100_100) == :met(Delivery {
+    rank: 0,
+    evidence: Evidence { age: 600, delay: 100 },
+    source: 1,
+    note: none,
+  })
+}
+
+test "an answer goes on aging while it's held" {
+  held = read_with([99_100])
+  expect held.label(100_099) == 0 and held.label(100_100) == 1
+}
+
+test "doubt about the clocks counts against an answer" {
+  expect read_with([99_500], skew: 499).label(100_000) == 0
+  expect read_with([99_500], skew: 500).label(100_000) == 1
+}
+
+test "a read fails if no reply came, or if none meets a wish" {
+  expect read_with([]).outcome(100_500) == :failed(500, none)
+  expect read_with([50_000]).outcome(100_500) == :failed(500, Evidence { age: 50_500, delay: 500 })
+}
+
+test "a read ends before the answer in hand would lapse" {
+  expect read_with([]).cutoff(100_010) == 100_500
+  expect read_with([99_900]).cutoff(100_010) == 100_010  // Nothing could be better.
+  expect read_with([none]).cutoff(100_010) == 100_200    // It would be too late.
+  expect read_with([40_100]).cutoff(100_010) == 100_099  // It would be too old.
+}
