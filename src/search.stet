@@ -1,0 +1,171 @@
+// Whom one read asks, and when it falls back to another replica. This is guesswork, so it can make
+// a read slower or staler than it might have been, but `Read` alone decides what's promised.
+import ./estimates { Estimate, Forecast }
+import ./millis { Millis }
+import ./reads { Outcome, Read, Source }
+import ./wishes { Evidence, Rank }
+
+// The least time between two requests to one replica, and the most that a long shot holds up
+// others.
+const short_pause = 100
+
+pub type Search { attempts: Map<Source, Attempt> = Map() }
+
+// The latest request to one replica.
+type Attempt {
+  count: Size,  // of requests to it in this read
+  hope: Rank?,
+  is_open: Bool = true,
+  fall_back_at: Millis,  // Until then, nobody else is asked.
+  due_at: Millis,        // After that, it's a miss, though a late reply is still used.
+  retry_at: Millis,
+}
+
+// A replica to ask, and the highest wish that it's expected to meet.
+pub data Choice { source: Source, forecast: Forecast, hope: Rank? }
+
+pub type Next = wait(until: Millis) | done(Outcome)
+pub data Progress { choice: Choice? = none, next: Next }
+
+pub fn Search.new() -> Search { Search {} }
+
+pub fn Search.note_reply(edit self, source: Source) {
+  if edit @attempts.get(source) is some(attempt) { attempt.is_open = false }
+}
+
+// Stops waiting for the replicas that are overdue, and returns them.
+pub fn Search.close_overdue(edit self, now: Millis) -> List<Source> {
+  var overdue = List<Source>()
+  for source, edit attempt in @attempts {
+    if attempt.is_open and now >= attempt.due_at {
+      attempt.is_open = false
+      overdue.push(source)
+    }
+  }
+
+  overdue
+}
+
+// Call this when the read starts, after each reply, and when the wait that it last returned is
+// over.
+pub fn Search.advance(edit self, asked: Read, known: [Estimate], now: Millis) -> Progress {
+  claim if result.next is :done(outcome) { outcome == asked.outcome(now) }
+  claim if result.next is :wait(until) { now < until <= asked.cutoff(now) }
+  claim if result.next is :done(:failed(_, _)) {
+    every wish in asked.wishes { now >= asked.started_at + wish.within }
+  }
+
+  cutoff = asked.cutoff(now)
+  if now >= cutoff { return Progress { next: :done(asked.outcome(now)) } }
+
+  held = asked.label(now)
+  choice = @choose(asked, known, now)
+  if choice is some(chosen) { @note_request(chosen, asked, known, now) }
+
+  is_hopeful = @attempts.any((_, attempt) => attempt.is_open and is_worth_it(attempt.hope, held))
+  if held is not none and not is_hopeful { return Progress { next: :done(asked.outcome(now)) } }
+
+  var until = cutoff
+  for _, attempt in @attempts {
+    for time in [attempt.fall_back_at, attempt.due_at, attempt.retry_at] {
+      if now < time < until { until = time }
+    }
+  }
+
+  Progress { choice, next: :wait(until) }
+}
+
+// With nothing in hand, even a replica that looks hopeless is worth trying, as estimates can be
+// wrong.
+fn is_worth_it(hope: Rank?, held: Rank?) -> Bool {
+  held_rank = held else return true
+  hope is some(rank) and rank < held_rank
+}
+
+// Returns the highest wish that a replica would probably meet if it were asked at `time`. One that
+// has never answered gets the benefit of the doubt.
+fn hope_for(asked: Read, forecast: Forecast, time: Millis) -> Rank? {
+  expected = match forecast {
+    :expected(evidence) => evidence
+    :unknown => Evidence { age: 0, delay: 0 }
+    :silent => return none
+  }
+
+  wishes.label(asked.wishes, Evidence {
+    ..expected,
+    delay: time - asked.started_at + expected.delay,
+  })
+}
+
+// Returns the replica to ask now, if any. Those that were asked least come first, and then those
+// that should meet a higher wish, those that have missed fewer replies, and the quicker ones.
+fn Search.choose(self, asked: Read, known: [Estimate], now: Millis) -> Choice? {
+  held = asked.label(now)
+  for _, attempt in @attempts {
+    if attempt.is_open and now < attempt.fall_back_at and is_worth_it(attempt.hope, held) {
+      return none
+    }
+  }
+
+  var choices = List<Choice>()
+  for source, estimate in known {
+    if @attempts.get(source) is some(attempt) and (held is not none or now < attempt.retry_at) {
+      continue
+    }
+
+    forecast = estimate.forecast()
+    hope = hope_for(asked, forecast, now)
+    if is_worth_it(hope, held) { choices.push(Choice { source, forecast, hope }) }
+  }
+
+  choices.min_by(
+    choice => (
+      @count(choice.source),
+      choice.hope else asked.wishes.size,
+      known[choice.source].misses,
+      if choice.forecast is :expected(evidence) { evidence.delay } else { Int.max_value() },
+    )
+  )
+}
+
+fn Search.count(self, source: Source) -> Size { @attempts.get(source)?.count else 0 }
+
+fn Search.note_request(edit self, choice: Choice, asked: Read, known: [Estimate], now: Millis) {
+  due_at = now + known[choice.source].timeout()
+  patience = if choice.hope is none {
+    now + short_pause
+  } else {
+    @last_chance(choice.source, asked, known, now) else due_at
+  }
+
+  // The pause grows with the wait so far, so that a long read doesn't flood a lagging replica.
+  pause = max(short_pause, (now - asked.started_at) / 2)
+  @attempts[choice.source] = Attempt {
+    count: @count(choice.source) + 1,
+    hope: choice.hope,
+    fall_back_at: min(due_at, patience),
+    due_at,
+    retry_at: max(due_at, now + pause),
+  }
+}
+
+// Returns the last time at which a replica that hasn't been asked could safely stand in for
+// `chosen`.
+fn Search.last_chance(
+  self,
+  chosen: Source,
+  asked: Read,
+  known: [Estimate],
+  now: Millis,
+) -> Millis? {
+  var times = List<Millis>()
+  for source, estimate in known {
+    if source == chosen or @attempts.has(source) { continue }
+    for wish in asked.wishes {
+      time = asked.started_at + wish.within - estimate.timeout()
+      if time > now and hope_for(asked, estimate.forecast(), time) is not none { times.push(time) }
+    }
+  }
+
+  times.max()
+}
