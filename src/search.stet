@@ -29,8 +29,11 @@ pub data Progress { choice: Choice? = none, next: Next }
 
 pub fn Search.new() -> Search { Search {} }
 
-pub fn Search.note_reply(edit self, source: Source) {
-  if edit @attempts.get(source) is some(attempt) { attempt.is_open = false }
+// Stops waiting for a replica, and returns the wish that it was expected to meet.
+pub fn Search.note_reply(edit self, source: Source) -> Rank? {
+  edit attempt = @attempts.get(source) else return none
+  attempt.is_open = false
+  attempt.hope
 }
 
 // Stops waiting for the replicas that are overdue, and returns them.

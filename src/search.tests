@@ -33,7 +33,7 @@ fn story(ranked: [Wish], believed: [Behavior], actual: [Behavior]) -> Text {
         answer: Answer { note: none, as_of: now - actual[source].lag },
       })
 
-      search.note_reply(source)
+      _ = search.note_reply(source)
     }
 
     _ = search.close_overdue(now)

@@ -1,0 +1,67 @@
+import ./replica { Answer }
+
+// Returns a reader that has found replica 0 to be near and replica 1 to be far, and both fresh.
+fn informed_reader() -> Reader {
+  var reader =
+    Reader.new([Wish { under: 60_000, within: 500 }, Wish { under: none, within: 900 }], 0, 2)
+  reader.receive_status(0, 0, 0, 4)
+  reader.receive_status(1, 0, 0, 200)
+  reader
+}
+
+fn Reader.answer(
+  edit self,
+  request: Request,
+  source: Source,
+  as_of: Millis,
+  now: Millis,
+) -> List<Action> {
+  @receive(request, Reply { source, answer: Answer { note: none, as_of } }, now)
+}
+
+fn request_in(actions: [Action], source: Source) -> Request {
+  for action in actions {
+    if action is :ask(choice, request) and choice.source == source { return request }
+  }
+
+  panic("replica {source} wasn't asked")
+}
+
+test "a disappointed reader falls back, and remembers for its next read" {
+  var reader = informed_reader()
+  first = request_in(reader.start("quartz", 100_000).1, 0)
+  actions = reader.answer(first, 0, 10_000, 100_004)
+  expect actions[0] == :note_disappointment(0, Evidence { age: 90_004, delay: 4 }, 1)
+  expect reader.answer(request_in(actions, 1), 1, 99_000, 100_204) is [:finish(:met(delivery))]
+    and delivery.rank == 0
+    and delivery.evidence == Evidence { age: 1204, delay: 204 }
+
+  expect request_in(reader.start("opal", 101_000).1, 1).id == 2
+}
+
+test "overlapping reads keep their own replies, and each ends once" {
+  var reader = informed_reader()
+  first = request_in(reader.start("quartz", 1000).1, 0)
+  second = request_in(reader.start("opal", 1002).1, 0)
+  expect reader.answer(second, 0, 900, 1005) is [:finish(:met(delivery))]
+    and delivery.evidence.delay == 3
+  expect reader.answer(second, 0, 900, 1006).is_empty() and reader.wake(second.id, 1020).is_empty()
+  expect reader.answer(first, 0, 900, 1007) is [:finish(:met(delivery))]
+    and delivery.evidence.delay == 7
+}
+
+test "a timer moves a read on, but not before its time" {
+  var reader = informed_reader()
+  (id, actions) = reader.start("quartz", 1000)
+  expect actions.last() == :wake_at(1018) and reader.wake(id, 1017).is_empty()
+  expect reader.wake(id, 1018) is [:note_overdue(0), :ask(choice, _), :wake_at(_)]
+    and choice.source == 1
+}
+
+test "unanswered probes steer reads away from a replica" {
+  var reader = informed_reader()
+  reader.note_probes()
+  reader.receive_status(1, 1000, 1000, 1200)
+  reader.note_probes()
+  expect request_in(reader.start("quartz", 2000).1, 1).sample == "quartz"
+}
