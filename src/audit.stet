@@ -1,0 +1,48 @@
+// Checks a label against what really happened, which no node can know. It uses the true time and
+// every edit that was made, and shares none of the nodes' rules.
+import ./feeds { Edit }
+import ./millis { Millis }
+import ./wishes { Wish }
+
+pub type Audit { by_sample: Map<Text, List<Made>> = Map() }
+
+// `best` is the standing of the winner among this edit and the earlier ones, so it never falls.
+type Made { at: Millis, best: Standing }
+type Standing = (Int, Int)
+
+pub data Finding {
+  // The age of the oldest edit that should have replaced the note, or none if the note is current.
+  missed_age: Millis?,
+  is_kept: Bool,
+}
+
+pub fn Audit.new() -> Audit { Audit {} }
+
+fn standing(change: Edit) -> Standing { (change.version, change.writer) }
+
+pub fn Audit.record(edit self, change: Edit, now: Millis) {
+  edit made = @by_sample.get_or_insert(change.sample, [])
+  var best = standing(change)
+  if made.last() is some(previous) and previous.best > best { best = previous.best }
+  made.push(Made { at: now, best })
+}
+
+// Judges a note that was handed over at `now` as meeting `wish`.
+pub fn Audit.judge(
+  self,
+  sample: Str,
+  note: Edit?,
+  wish: Wish,
+  started_at: Millis,
+  now: Millis,
+) -> Finding {
+  missed_age = @first_missed(sample, note).map(at => now - at)
+  is_too_old = missed_age is some(age) and wish.under is some(limit) and age >= limit
+  Finding { missed_age, is_kept: not is_too_old and now - started_at <= wish.within }
+}
+
+fn Audit.first_missed(self, sample: Str, note: Edit?) -> Millis? {
+  made = try @by_sample.get(sample)
+  shown = note else return made.first()?.at
+  made.get(made.partition_point(each => each.best <= standing(shown)))?.at
+}
