@@ -206,7 +206,9 @@ fn World.perform(edit self, deed: Deed) {
 
 fn World.pull_news(edit self, site: SiteId) {
   counts = @servers[site].replica.counts()
-  for peer in copy @servers[site].neighbors { @send_to_replica(site, peer, :pull(site, counts)) }
+  for peer in copy @servers[site].neighbors {
+    @send_to_replica(site, peer, :pull(site, copy counts))
+  }
 }
 
 fn World.serve(edit self, site: SiteId, message: ToReplica) {

@@ -1,0 +1,67 @@
+// These tests run the real main on a simulated machine.
+import server/scenarios { CommandResult, run_command }
+
+// This has one of each kind of line that the timeline can show.
+const eventful = """
+  writer lab
+  mirror home
+  link lab home 100ms
+  set jitter 0%
+  set sync 1ms
+  set save 1ms
+  set probe 1h
+  reader ana at home wants under 1s within 500ms, any within 600ms
+  at 0s edit lab quartz mounted
+  at 0s read ana opal
+  at 1s read ana quartz
+  at 1s cut lab home for 2s
+  at 1.5s edit lab quartz cracked
+  at 2.5s read ana quartz
+  at 2.6s crash lab for 100ms
+  at 2.6s edit lab quartz lost
+  at 3s slow lab home by 1s for 1s
+  at 3s lose 100% for 1s
+  at 3s crash home for 1m
+  at 3s read ana quartz
+  """
+
+fn with_tool(scene: fn()) {
+  scenarios.run(main, autostart: false, files: [("eventful", eventful)], scene)
+}
+
+const eventful_output: [u8] = embed "../test/eventful.out"
+
+test "the timeline shows each choice, fault and promise" with scenarios {
+  with_tool(() => {
+    expect run_command("eventful") == CommandResult { stdout: eventful_output.utf8_lossy() }
+  })
+}
+
+test "the built-in scenario runs the same way for the same seed" with scenarios {
+  with_tool(() => {
+    first = run_command("--seed 7")
+    expect first.exit_code == 0 and first.stdout.contains("MET wish 1")
+    expect run_command("--seed 7") == first and run_command("--seed 8") != first
+  })
+}
+
+test "a note can't send control characters to the terminal" with scenarios {
+  with_tool(() => {
+    expect run_command("-", input: "writer lab\nat 0s edit lab quartz \u{1b}[2J").stdout
+      .starts_with("00:00.000  lab        saves quartz: \"\u{fffd}[2J\"\n")
+  })
+}
+
+fn refusal(message: Str) -> CommandResult {
+  CommandResult { exit_code: 2, stderr: "fresh: {message}\n" }
+}
+
+test "a scenario that can't be used is refused before anything runs" with scenarios {
+  with_tool(() => {
+    expect run_command("absent") == refusal("\"absent\": no such file or folder")
+    expect run_command("-", input: "") == refusal("a scenario needs at least one writer")
+    expect run_command("-", input: [0xff]) == refusal("the scenario isn't UTF-8")
+    expect run_command("-", input: "writer lab\nat 0s edit lab a b\nat 1s crash moon for 1s")
+      == refusal("line 3: no site above this line is called moon")
+  })
+}
