@@ -46,7 +46,7 @@ pub fn Reader.receive(edit self, request: Request, reply: Reply, now: Millis) ->
   @receive_status(reply.source, request.asked_at, reply.answer.as_of, now)
   edit pending = @pending.get(request.id) else return []
   pending.asked.receive(reply)
-  hope = pending.search.note_reply(reply.source)
+  hope = pending.search.note_reply(reply.source, now)
 
   var actions = List<Action>()
   evidence = pending.asked.evidence(reply.answer, now)

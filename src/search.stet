@@ -9,6 +9,10 @@ import ./wishes { Evidence, Rank }
 // others.
 const short_pause = 100
 
+// A replica that has replied can only do better once it has had news, so it's left alone for
+// longer.
+const pause_after_reply = 1000
+
 pub type Search { attempts: Map<Source, Attempt> = Map() }
 
 // The latest request to one replica.
@@ -30,9 +34,10 @@ pub data Progress { choice: Choice? = none, next: Next }
 pub fn Search.new() -> Search { Search {} }
 
 // Stops waiting for a replica, and returns the wish that it was expected to meet.
-pub fn Search.note_reply(edit self, source: Source) -> Rank? {
+pub fn Search.note_reply(edit self, source: Source, now: Millis) -> Rank? {
   edit attempt = @attempts.get(source) else return none
   attempt.is_open = false
+  attempt.retry_at = max(attempt.retry_at, now + pause_after_reply)
   attempt.hope
 }
 

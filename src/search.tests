@@ -33,7 +33,7 @@ fn story(ranked: [Wish], believed: [Behavior], actual: [Behavior]) -> Text {
         answer: Answer { note: none, as_of: now - actual[source].lag },
       })
 
-      _ = search.note_reply(source)
+      _ = search.note_reply(source, now)
     }
 
     _ = search.close_overdue(now)
@@ -101,6 +101,11 @@ test "a reply that's overdue still counts" {
 }
 
 test "a read tries again, less and less often, and fails when its time is up" {
-  expect story([Wish { under: 60_000, within: 1000 }], [near], [near_but_stale])
+  expect story([Wish { under: 60_000, within: 1000 }], [near], [dead])
     == "0@0 0@100 0@200 0@300 0@450 0@675 failed@1000"
+}
+
+test "a replica that replied with stale notes is given time to catch up" {
+  expect story([Wish { under: 60_000, within: 5000 }], [near], [near_but_stale])
+    == "0@0 0@1004 0@2008 0@3012 0@4518 failed@5000"
 }
