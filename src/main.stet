@@ -4,6 +4,7 @@ import system
 import ./parser
 import ./report
 import ./simulation
+import ./totals { Totals }
 
 const built_in_scenario: [u8] = embed "../examples/beamtime.txt"
 
@@ -11,9 +12,10 @@ const built_in_scenario: [u8] = embed "../examples/beamtime.txt"
 data Options {
   scenario: cli.FileOrDash?,  // what to simulate, or else a night shift at a synchrotron
   seed: u64 = 1,              // chooses the random losses and delays
+  quiet: Bool,                // print only the totals
 }
 
-Options is cli.Cli { scenario as "SCENARIO" }
+Options is cli.Cli { scenario as "SCENARIO", quiet as "-q --quiet" }
 
 fn complain(message: Str) -> u8 { io.report(2, "fresh: {system.unquoted_line(message)}") }
 
@@ -30,6 +32,15 @@ fn main() -> u8 {
     return complain("line {line}: {mistake.message}")
   }
 
-  _ = simulation.run(plan, options.seed, entry => Console.print(report.line(plan, entry)))
-  0
+  var counted = Totals.new(plan)
+  traffic = simulation.run(plan, options.seed, entry => {
+    counted.add(entry)
+    if not options.quiet { Console.print(report.line(plan, entry)) }
+  })
+
+  if not options.quiet { Console.print("") }
+  Console.print(counted.summary(plan, traffic))
+
+  // A read that fails is an honest result. Only a false label makes the run a failure.
+  if counted.false_labels > 0 { 1 } else { 0 }
 }

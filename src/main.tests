@@ -37,6 +37,21 @@ test "the timeline shows each choice, fault and promise" with scenarios {
   })
 }
 
+test "--quiet prints just the totals" with scenarios {
+  with_tool(() => {
+    totals_only = run_command("--quiet eventful").stdout
+    expect totals_only.starts_with("reader") and eventful_output.ends_with("\n\n{totals_only}")
+  })
+}
+
+test "a false label is pointed out, and makes the exit code 1" with scenarios {
+  with_tool(() => {
+    result = run_command("-", input: "{eventful}\nclock lab ahead 1s")
+    expect result.exit_code == 1 and result.stdout.count("[audit: FALSE LABEL]") == 1
+    expect result.stdout.ends_with("audit: 1 of 3 labels false\n")
+  })
+}
+
 test "the built-in scenario runs the same way for the same seed" with scenarios {
   with_tool(() => {
     first = run_command("--seed 7")

@@ -38,3 +38,11 @@
 00:03.477  ana #4       asks home, though it has been silent
 00:03.489  ana #4       has no reply from home in time
 00:03.600  ana #4     FAILED after 600ms: no replica replied
+
+reader  promise met                         reads  slowest
+ana     1. notes under 1s old within 500ms      2    360ms
+ana     2. any notes within 600ms               1    360ms
+ana     none: the read failed                   1    600ms
+
+network: 4,705 of 8,523 messages lost
+audit: 0 of 3 labels false
