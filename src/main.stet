@@ -1,8 +1,10 @@
 import cli
 import io
 import system
+import ./mishaps
 import ./parser
 import ./report
+import ./scenario { Percent }
 import ./simulation
 import ./totals { Totals }
 
@@ -11,8 +13,10 @@ const built_in_scenario: [u8] = embed "../examples/beamtime.txt"
 // Simulates readers who choose among lagging replicas, and prints the promise that each answer met.
 data Options {
   scenario: cli.FileOrDash?,  // what to simulate, or else a night shift at a synchrotron
-  seed: u64 = 1,              // chooses the random losses and delays
-  quiet: Bool,                // print only the totals
+  seed: u64 = 1,  // chooses the random losses, delays and crashes
+  loss: Percent?,  // lose this percentage of messages, in place of the scenario's setting
+  crashes: u32 = 0,  // add this many crashes at random sites and times
+  quiet: Bool,  // print only the totals
 }
 
 Options is cli.Cli { scenario as "SCENARIO", quiet as "-q --quiet" }
@@ -27,10 +31,13 @@ fn main() -> u8 {
   }
 
   text = source.utf8() else return complain("the scenario isn't UTF-8")
-  plan = parser.parse(text) catch mistake {
+  var plan = parser.parse(text) catch mistake {
     line = mistake.line else return complain(mistake.message)
     return complain("line {line}: {mistake.message}")
   }
+
+  if options.loss is some(loss) { plan.settings.loss = loss }
+  mishaps.add_crashes(edit plan, options.crashes, options.seed)
 
   var counted = Totals.new(plan)
   traffic = simulation.run(plan, options.seed, entry => {

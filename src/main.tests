@@ -60,6 +60,17 @@ test "the built-in scenario runs the same way for the same seed" with scenarios 
   })
 }
 
+test "losses and crashes can be added from the command line" with scenarios {
+  with_tool(() => {
+    // The script has two crashes of its own.
+    expect run_command("--crashes 5").stdout.count("crashes for") == 7
+
+    cut_off = run_command("--loss 100")
+    expect cut_off.exit_code == 0 and not cut_off.stdout.contains("MET wish 1")
+    expect run_command("--loss 101").exit_code == 2
+  })
+}
+
 test "a note can't send control characters to the terminal" with scenarios {
   with_tool(() => {
     expect run_command("-", input: "writer lab\nat 0s edit lab quartz \u{1b}[2J").stdout
