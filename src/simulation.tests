@@ -1,4 +1,7 @@
+import ./feeds { Edit }
 import ./parser
+import ./scenario { Cue, Link, Percent, Person, Repeat, Settings, Site }
+import ./wishes { Wish }
 
 fn entries_of(plan: Scenario, seed: u64) -> List<Entry> {
   var entries = List<Entry>()
@@ -81,4 +84,167 @@ test "clocks that differ by more than the skew give a false label, which the aud
     """
   expect endings_after(lines) == "0 home 2 mounted (false)"
   expect endings_after("set skew 1m\n{lines}") == "1 home 2 mounted"
+}
+
+type Place = Int where 0 <= it <= 3     // Sites 0 to 2 are writers, and site 3 is a mirror.
+type Amount = Int where 1 <= it <= 200  // Each use scales it to a time that suits the ring.
+type Offset = Int where -500 <= it <= 500
+type Sample = quartz | opal
+data DrawnWish { under: Amount?, within: Amount }
+type DrawnWishes = List<DrawnWish> where 1 <= it.size <= 3
+
+type Drawn =
+  | write(Place, Sample)
+  | look_up(Place, Sample)
+  | crash(Place, Amount)
+  | cut(Place, Amount)
+  | slow(Place, Amount)
+  | lose(Percent, Amount)
+
+type DrawnScript = List<(Amount, Drawn)> where it.size <= 30
+
+// Returns four sites in a ring with a reader at each, and no script. Every clock is within the
+// skew.
+fn ring(drawn: DrawnWishes, offsets: [Offset; 8]) -> Scenario {
+  var plan = Scenario {
+    settings: Settings {
+      sync: 1000,
+      save: 7000,
+      probe: 3000,
+      skew: 1000,
+      duplicates: 20,
+      jitter: 100,
+    },
+  }
+
+  ranked =
+    drawn.map(wish => Wish { under: wish.under.map(age => 100 * age), within: 10 * wish.within })
+  for place in 0..4 {
+    plan.sites.push(Site {
+      name: "site{place}",
+      is_writer: place < 3,
+      clock_offset: offsets[place],
+    })
+
+    plan.readers.push(Person {
+      name: "reader{place}",
+      site: place,
+      wishes: ranked,
+      clock_offset: offsets[4 + place],
+    })
+
+    plan.links[link_after(place)] = 5 + 40 * place
+  }
+
+  plan
+}
+
+fn link_after(place: Place) -> Link { Link(place, (place + 1) % 4) }
+
+fn Drawn.deed(self, at: Millis) -> Deed {
+  match self {
+    :write(place, sample) => :write(place % 3, sample.name, "written at {at}")
+    :look_up(place, sample) => :look_up(place, sample.name)
+    :crash(place, length) => :crash(place, 100 * length)
+    :cut(place, length) => :disturb(:cut(link_after(place)), 100 * length)
+    :slow(place, length) => :disturb(:slow(link_after(place), 10 * length), 100 * length)
+    :lose(share, length) => :disturb(:lose(share), 100 * length)
+  }
+}
+
+// Returns the winner among the edits to `sample` that were made at or before `time`.
+fn winner_at(entries: [Entry], sample: Str, time: Millis) -> Edit? {
+  entries
+    .filter_map(entry => if entry.at <= time and entry.what is :edited(_, change) {
+      change
+    } else {
+      none
+    })
+    .filter(change => change.sample == sample)
+    .max_by(change => (change.version, change.writer))
+}
+
+// Checks one read against the spec's words, from the entries alone.
+fn check_read(plan: Scenario, entries: [Entry], began: Entry) {
+  :reading(id, read_id, :began(sample)) = began.what else return
+  ranked = plan.readers[id].wishes
+  steps = entries.filter_map(entry => match entry.what {
+    :reading(who, which, step) if who == id and which == read_id => (entry.at, step)
+    else => none
+  })
+
+  expect steps.count(((_, step)) => step is :met(_, _, _) | :failed(_, _)) == 1
+  (ended_at, ending) = steps[steps.size - 1]
+  delay = ended_at - began.at
+  longest = ranked.map(wish => wish.within).max() else 0
+  if ending is :met(_, delivery, finding) {
+    expect finding.is_kept and delivery.evidence.delay == delay
+    expect delivery.rank == ranked.find_where(
+      wish => delay <= wish.within
+        and (wish.under is none
+          or (delivery.evidence.age is some(age) and age < (wish.under else 0)))
+    )
+    if delivery.note is some(note) {
+      expect note.sample == sample
+        and entries.any(entry => entry.what is :edited(_, made) and made == note)
+    }
+
+    if ranked[delivery.rank].under is some(limit)
+        and winner_at(entries, sample, ended_at - limit) is some(due) {
+      expect delivery.note is some(note)
+        and (note.version, note.writer) >= (due.version, due.writer)
+    }
+  } else {
+    expect ending is :failed(waited, _) and waited == delay and delay == longest
+  }
+
+  // A reply that met a lower wish than was hoped for is the least that the read ends with.
+  for (_, step) in steps {
+    if step is :disappointed(_, _, some(held)) {
+      expect ending is :met(_, delivery, _) and delivery.rank <= held
+    }
+  }
+}
+
+test "every promise is kept, whatever is lost or crashes, and all sites agree afterward" (
+  drawn: DrawnWishes,
+  offsets: [Offset; 8],
+  script: DrawnScript,
+  seed: u64,
+) {
+  var plan = ring(drawn, offsets), at = 0
+  for (pause, step) in script {
+    at += 10 * (pause - 1)
+    plan.script.push(Cue { at, deed: step.deed(at) })
+  }
+
+  // All the readers also read at the same instants, through the trouble and once it's over.
+  calm_at = at + 40_000
+  for id in 0..4 {
+    plan.script.push(Cue {
+      at: 0,
+      repeat: Repeat { period: 3100, last: at + 20_000 },
+      deed: :look_up(id, "quartz"),
+    })
+
+    patient = Wish { under: 10_000, within: 5000 }
+    plan.readers.push(Person { name: "patient{id}", site: id, wishes: [patient] })
+    for sample in Sample.all {
+      plan.script.push(Cue { at: calm_at, deed: :look_up(4 + id, sample.name) })
+    }
+  }
+
+  entries = entries_of(plan, seed)
+  for entry in entries { check_read(plan, entries, entry) }
+
+  for sample in Sample.all {
+    winner = winner_at(entries, sample.name, calm_at)
+    for id in 0..4 {
+      expect entries.any(
+        entry => entry.what is :reading(who, read_id, :met(site, delivery, _))
+          and (who, read_id, site) == (4 + id, Int(sample) + 1, id)
+          and delivery.note == winner
+      )
+    }
+  }
 }
