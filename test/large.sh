@@ -1,0 +1,31 @@
+#!/bin/sh
+# Runs the built program through a day of work at twelve sites, with losses and crashes.
+set -e
+
+sites=$(seq 0 11)
+{
+  for i in $sites; do echo "writer site$i"; done
+  for i in $sites; do
+    echo "link site$i site$(((i + 1) % 12)) $((10 + 15 * i))ms"
+    echo "link site$i site$(((i + 5) % 12)) $((40 + 20 * i))ms"
+    echo "clock site$i ahead $((20 * i))ms"
+    echo "reader reader$i at site$i wants under 15s within 500ms, under 1m within 2s"
+    echo "every 10s from ${i}s to 24h edit site$i sample$((i % 4)) measured at site $i"
+    echo "every 5s from 5s to 24h read reader$i sample$((i % 3))"
+  done
+  echo "set skew 220ms"
+  echo "set duplicates 5%"
+} > day
+
+"$PROGRAM" day --loss 20 --crashes 500 > out
+grep -q '^audit: 0 of .* labels false$' out
+
+# Every read ended once, and each kind of ending happened.
+test "$(grep -c '  reads sample' out)" = 207360
+test "$(grep -c -e '  MET wish' -e '  FAILED after' out)" = 207360
+grep -q 'MET wish 1' out
+grep -q 'MET wish 2' out
+grep -q 'FAILED after' out
+
+# The built-in scenario needs no file.
+"$PROGRAM" --quiet | grep -q '^audit: 0 of 9 labels false$'
