@@ -33,12 +33,15 @@ pub fn Network.send(edit self, from: SiteId, to: SiteId, now: Millis) -> List<Mi
 
   @faults.retain(ongoing => now < ongoing.until)
   link = Link(from, to)
-  var delay = @links.get(link) else panic("nodes only send along links")
+
+  // Any number of slowdowns may overlap. A Duration stops at 36,000 years, which is as good as
+  // never.
+  var slowed_delay = Duration.from_ms(@links.get(link) else panic("nodes only send along links"))
   var is_lost = happens(edit @rng, @settings.loss)
   for ongoing in @faults {
     match ongoing.fault {
       :cut(broken) => if broken == link { is_lost = true }
-      :slow(slowed, extra) => if slowed == link { delay += extra }
+      :slow(slowed, extra) => if slowed == link { slowed_delay += Duration.from_ms(extra) }
       :lose(share) => if happens(edit @rng, share) { is_lost = true }
     }
   }
@@ -48,6 +51,7 @@ pub fn Network.send(edit self, from: SiteId, to: SiteId, now: Millis) -> List<Mi
     return []
   }
 
+  delay = slowed_delay.ms()
   copies = if happens(edit @rng, @settings.duplicates) { 2 } else { 1 }
   List.filled_by(copies, _ => now + delay + @rng.between(0, delay * @settings.jitter / 100))
 }

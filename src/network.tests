@@ -29,3 +29,10 @@ test "losses, duplicates and jitter come at about their set rates" {
   expect 520 < network.lost < 680 and 1950 < arrivals.size < 2250
   expect arrivals.min() == 100 and arrivals.max() == 120
 }
+
+test "huge slowdowns add up without overflowing" {
+  var network = network_with("set jitter 100%")
+  ages = millis.parse("30000y") else panic("it's a valid time")
+  for _ in 0..10_000 { network.disturb(:slow(Link(0, 1), ages), 1000) }
+  expect network.send(0, 1, 0) is [arrival] and arrival > ages
+}
