@@ -17,6 +17,9 @@ pub data Edit {
 }
 
 pub fn Edit.beats(self, other: Edit) -> Bool {
+  // The claims about winners lean on this, so it's pinned down here.
+  claim result == ((@version, @writer) > (other.version, other.writer))
+
   @version > other.version or (@version == other.version and @writer > other.writer)
 }
 
