@@ -24,3 +24,25 @@
 5. An edit that was saved is never lost, whatever crashes, and once the network works again every
    replica shows the same notes.
 6. The same scenario and seed always print the same run.
+
+## Other rules that a user would notice
+
+- "Under" leaves out the limit itself, and "within" includes it.
+- Age and delay are measured when the answer is handed over, so they include any time that it was
+  held while the client tried for a better one.
+- A writer that's down or cut off makes every replica age, even if it has edited nothing.
+- A replica that has never heard from some writer has an unknown age, and can only meet `any`.
+- Of two edits to a note, the later by its writer's clock wins, and a tie goes to the writer that
+  was declared later. But an edit always beats the note that its own site was showing.
+- An edit is made at its own site, with no message. If that replica is down, it's refused and isn't
+  tried again. Runs of spaces in its text become one space.
+- Only replicas crash. A site's readers and links keep working while its replica is down.
+- A message between a reader and its own site takes 1ms, and is never lost.
+- A client asks the replica that it expects to meet the highest wish, then the one with the fewest
+  missed replies, and then the quickest. After two misses in a row, a replica is a last resort.
+- With an answer in hand, a client only asks replicas that it hasn't asked and expects to do better.
+  With none, it keeps trying them all, with growing pauses, until its longest wish runs out.
+- A cut, a slowdown or a loss affects the messages that are sent while it lasts. Slowdowns add up.
+- Actions at the same time happen in the order of their lines. A run ends when the last action has
+  begun and the last read has ended.
+- Each crash that `--crashes` adds lasts from 1s to 1m.
