@@ -67,15 +67,19 @@ type World {
 // Runs until the script and its last read have ended, and passes each entry to `tell` on the way.
 pub fn run<E>(plan: Scenario, seed: u64, tell: fn(Entry) fails E) -> Traffic {
   var world = World.new(plan, seed)
-  while world.cues_left > 0 or not world.open_reads.is_empty() {
-    next = world.agenda.pop(comes_first) else panic("timers keep the agenda from emptying")
-    world.now = next.order.0
-    world.handle(next.event)
-    for entry in world.untold { tell(entry) }
-    world.untold.clear()
-  }
-
+  while not world.is_over() { world.step(tell) }
   Traffic { sent: world.network.sent, lost: world.network.lost }
+}
+
+fn World.is_over(self) -> Bool { @cues_left == 0 and @open_reads.is_empty() }
+
+// Handles the next event.
+fn World.step<E>(edit self, tell: fn(Entry) fails E) {
+  next = @agenda.pop(comes_first) else panic("timers keep the agenda from emptying")
+  @now = next.order.0
+  @handle(next.event)
+  for entry in @untold { tell(entry) }
+  @untold.clear()
 }
 
 fn World.new(plan: Scenario, seed: u64) -> World {

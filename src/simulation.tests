@@ -64,6 +64,34 @@ test "a read fails when nobody can answer, and an edit is refused while its site
   expect endings_after(lines) == "refused quartz, failed 2000, 0 home 2 mounted"
 }
 
+// The cut keeps the mirror from hearing the news again after its crash.
+const crash_while_cut_off = """
+  at 20s cut lab home for 5m
+  at 21s crash home for 1s
+  at 23s read ana quartz
+  """
+
+test "a crash forgets the news that wasn't saved, and how fresh it was" {
+  // The reader holds the empty answer until the lab's reply is overdue.
+  expect endings_after("set save 1000h\n{crash_while_cut_off}") == "1 home 360 nothing"
+}
+
+test "the news that the timer saved outlasts a crash, and then a second one" {
+  expect endings_after("set save 5s\n{crash_while_cut_off}") == "0 home 2 mounted"
+  expect endings_after("set save 5s\n{crash_while_cut_off}\nat 22s crash home for 1ms")
+    == "0 home 2 mounted"
+}
+
+test "an edit outlasts a crash in the same instant, though nobody else had heard of it" {
+  lines = """
+    set save 1000h
+    at 20s edit lab quartz cracked
+    at 20s crash lab for 1s
+    at 40s read ana quartz
+    """
+  expect endings_after(lines) == "0 home 2 cracked"
+}
+
 test "one silent writer makes every replica stale, though it never edits" {
   expect endings_after(
     "writer far\nlink lab far 9ms\nat 20s crash far for 5m\nat 2m read ana quartz"
@@ -152,6 +180,51 @@ fn Drawn.deed(self, at: Millis) -> Deed {
   }
 }
 
+// How many edits a replica holds from one writer, and the time of its latest news from that writer.
+data Holding { count: Size = 0, through: Millis? = none }
+
+// What a site should have on its disk, worked out from the events alone.
+data Disk { saved: List<Holding>, save_tick_at: Millis = 0, down_until: Millis = 0 }
+
+fn World.holdings(self, site: SiteId) -> List<Holding> {
+  @servers[site].replica.feeds.map(feed => Holding {
+    count: feed.edits.size,
+    through: feed.through,
+  })
+}
+
+// Runs a scenario one event at a time, and expects that the saves come on time, and that a replica
+// that's down holds just what it had saved.
+fn watch(plan: Scenario, seed: u64) -> List<Entry> {
+  var world = World.new(plan, seed), entries = List<Entry>()
+  var disks = List.filled_by(plan.sites.size, site => Disk { saved: world.holdings(site) })
+  while not world.is_over() {
+    next = copy (world.agenda.peek() else panic("timers keep the agenda from emptying"))
+    now = next.order.0
+    if next.event is :save_timer(site) {
+      disks[site].save_tick_at = now
+      if now >= disks[site].down_until { disks[site].saved = world.holdings(site) }
+    }
+
+    told = entries.size
+    world.step(entry => entries.push(entry))
+    for entry in entries[told..] {
+      if entry.what is :crashed(site, length) {
+        disks[site].down_until = max(disks[site].down_until, now + length)
+      } else if entry.what is :edited(site, change) {
+        disks[site].saved[change.writer] = world.holdings(site)[change.writer]
+      }
+    }
+
+    for site, disk in disks {
+      expect now - disk.save_tick_at <= plan.settings.save
+      if now < disk.down_until { expect world.holdings(site) == disk.saved }
+    }
+  }
+
+  entries
+}
+
 // Returns the winner among the edits to `sample` that were made at or before `time`.
 fn winner_at(entries: [Entry], sample: Str, time: Millis) -> Edit? {
   entries
@@ -234,7 +307,8 @@ test "every promise is kept, whatever is lost or crashes, and all sites agree af
     }
   }
 
-  entries = entries_of(plan, seed)
+  entries = watch(plan, seed)
+  expect entries == entries_of(plan, seed)
   for entry in entries { check_read(plan, entries, entry) }
 
   for sample in Sample.all {
