@@ -103,6 +103,38 @@ test "a reply that arrives just on its deadline counts" {
     == "0 lab 2 mounted"
 }
 
+// The reader's own replica is asked first, and given 250ms.
+test "a reply counts however long it took, as long as it meets a wish" {
+  one_way = each(750, 751, 4000, 600_000)
+  text = """
+    writer lab
+    mirror home
+    link lab home {one_way}ms
+    set jitter 0%
+    reader ana at home wants any within 1h
+    at 0s edit lab quartz mounted
+    at 0s crash home for 2h
+    at 1s read ana quartz
+    """
+  expect endings(text) == "0 lab {250 + 2 * one_way} mounted"
+}
+
+// The reader's own replica has forgotten everything, and says so after 2ms.
+test "a slow reply replaces a staler answer that's in hand" {
+  text = """
+    writer lab
+    mirror home
+    link lab home 2s
+    set jitter 0%
+    set save 1000h
+    reader ana at home wants under 1m within 5s, any
+    at 0s edit lab quartz mounted
+    at 14s crash home for 1ms
+    at 15s read ana quartz
+    """
+  expect endings(text) == "0 lab 4002 mounted"
+}
+
 test "clocks that differ by more than the skew give a false label, which the audit finds" {
   lines = """
     clock lab ahead 1m
@@ -180,6 +212,17 @@ fn Drawn.deed(self, at: Millis) -> Deed {
   }
 }
 
+// Returns the time of the last step.
+fn add_script(edit plan: Scenario, script: DrawnScript) -> Millis {
+  var at = 0
+  for (pause, step) in script {
+    at += 10 * (pause - 1)
+    plan.script.push(Cue { at, deed: step.deed(at) })
+  }
+
+  at
+}
+
 // How many edits a replica holds from one writer, and the time of its latest news from that writer.
 data Holding { count: Size = 0, through: Millis? = none }
 
@@ -193,10 +236,16 @@ fn World.holdings(self, site: SiteId) -> List<Holding> {
   })
 }
 
+// A reply that reached a reader while its read was open, whatever the client then did with it.
+data Arrival { at: Millis, reply: Reply }
+
+data Watched { entries: List<Entry>, arrivals: Map<(ReaderId, ReadId), List<Arrival>> }
+
 // Runs a scenario one event at a time, and expects that the saves come on time, and that a replica
 // that's down holds just what it had saved.
-fn watch(plan: Scenario, seed: u64) -> List<Entry> {
+fn watch(plan: Scenario, seed: u64) -> Watched {
   var world = World.new(plan, seed), entries = List<Entry>()
+  var arrivals = Map<(ReaderId, ReadId), List<Arrival>>()
   var disks = List.filled_by(plan.sites.size, site => Disk { saved: world.holdings(site) })
   while not world.is_over() {
     next = copy (world.agenda.peek() else panic("timers keep the agenda from emptying"))
@@ -204,6 +253,9 @@ fn watch(plan: Scenario, seed: u64) -> List<Entry> {
     if next.event is :save_timer(site) {
       disks[site].save_tick_at = now
       if now >= disks[site].down_until { disks[site].saved = world.holdings(site) }
+    } else if next.event is :reach_reader(id, :answer(request, reply))
+        and world.open_reads.has((id, request.id)) {
+      arrivals.get_or_insert((id, request.id), []).push(Arrival { at: now, reply })
     }
 
     told = entries.size
@@ -222,7 +274,7 @@ fn watch(plan: Scenario, seed: u64) -> List<Entry> {
     }
   }
 
-  entries
+  Watched { entries, arrivals }
 }
 
 // Returns the winner among the edits to `sample` that were made at or before `time`.
@@ -237,9 +289,53 @@ fn winner_at(entries: [Entry], sample: Str, time: Millis) -> Edit? {
     .max_by(change => (change.version, change.writer))
 }
 
-// Checks one read against the spec's words, from the entries alone.
-fn check_read(plan: Scenario, entries: [Entry], began: Entry) {
+fn highest_met(ranked: [Wish], age: Millis?, delay: Millis) -> Size? {
+  ranked.find_where(
+    wish => delay <= wish.within
+      and (wish.under is none or (age is some(known) and known < (wish.under else 0)))
+  )
+}
+
+// Checks how a read ended against the replies that reached it, and not what its client said of
+// them.
+fn check_replies(plan: Scenario, arrivals: [Arrival], began: Entry, ended: Entry) {
+  :reading(id, _, ending) = ended.what else panic("a read's last entry is a step of it")
+  person = plan.readers[id]
+  sites = [person.site] + plan.neighbors(person.site)
+  label = if ending is :met(_, delivery, _) { delivery.rank } else { none }
+
+  // The label is as high as any reply could have had when it came, or at any time since.
+  for arrival in arrivals {
+    for time in [arrival.at, ended.at] {
+      if highest_met(person.wishes, arrival.age(plan, id, time), time - began.at) is some(rank) {
+        expect label is some(given) and given <= rank
+      }
+    }
+  }
+
+  // What's handed over, or said to have fallen short, is one of those replies.
+  if ending is :met(site, delivery, _) {
+    expect arrivals.any(
+      arrival => sites[arrival.reply.source] == site
+        and arrival.reply.answer.note == delivery.note
+        and arrival.age(plan, id, ended.at) == delivery.evidence.age
+    )
+  } else if ending is :failed(_, some(closest)) {
+    expect arrivals.any(arrival => arrival.age(plan, id, ended.at) == closest.age)
+  } else {
+    expect arrivals.is_empty()
+  }
+}
+
+// Returns the age that reader `id` has to assume for this reply, at the true time `now`.
+fn Arrival.age(self, plan: Scenario, id: ReaderId, now: Millis) -> Millis? {
+  now + plan.readers[id].clock_offset + plan.settings.skew - try @reply.answer.as_of
+}
+
+// Checks one read against the spec's words.
+fn check_read(plan: Scenario, watched: Watched, began: Entry) {
   :reading(id, read_id, :began(sample)) = began.what else return
+  entries = watched.entries
   ranked = plan.readers[id].wishes
   steps = entries.filter_map(entry => match entry.what {
     :reading(who, which, step) if who == id and which == read_id => (entry.at, step)
@@ -248,15 +344,14 @@ fn check_read(plan: Scenario, entries: [Entry], began: Entry) {
 
   expect steps.count(((_, step)) => step is :met(_, _, _) | :failed(_, _)) == 1
   (ended_at, ending) = steps[steps.size - 1]
+  ended = Entry { at: ended_at, what: :reading(id, read_id, ending) }
+  check_replies(plan, watched.arrivals.get((id, read_id)) else [], began, ended)
+
   delay = ended_at - began.at
   longest = ranked.map(wish => wish.within).max() else 0
   if ending is :met(_, delivery, finding) {
     expect finding.is_kept and delivery.evidence.delay == delay
-    expect delivery.rank == ranked.find_where(
-      wish => delay <= wish.within
-        and (wish.under is none
-          or (delivery.evidence.age is some(age) and age < (wish.under else 0)))
-    )
+    expect delivery.rank == highest_met(ranked, delivery.evidence.age, delay)
     if delivery.note is some(note) {
       expect note.sample == sample
         and entries.any(entry => entry.what is :edited(_, made) and made == note)
@@ -285,11 +380,8 @@ test "every promise is kept, whatever is lost or crashes, and all sites agree af
   script: DrawnScript,
   seed: u64,
 ) {
-  var plan = ring(drawn, offsets), at = 0
-  for (pause, step) in script {
-    at += 10 * (pause - 1)
-    plan.script.push(Cue { at, deed: step.deed(at) })
-  }
+  var plan = ring(drawn, offsets)
+  at = add_script(edit plan, script)
 
   // All the readers also read at the same instants, through the trouble and once it's over.
   calm_at = at + 40_000
@@ -307,9 +399,10 @@ test "every promise is kept, whatever is lost or crashes, and all sites agree af
     }
   }
 
-  entries = watch(plan, seed)
+  watched = watch(plan, seed)
+  entries = watched.entries
   expect entries == entries_of(plan, seed)
-  for entry in entries { check_read(plan, entries, entry) }
+  for entry in entries { check_read(plan, watched, entry) }
 
   for sample in Sample.all {
     winner = winner_at(entries, sample.name, calm_at)
@@ -321,4 +414,34 @@ test "every promise is kept, whatever is lost or crashes, and all sites agree af
       )
     }
   }
+}
+
+type Stretch = Int where 5 <= it <= 50
+
+test "every promise is kept when replies take seconds, and a reader has no replica beside it" (
+  drawn: DrawnWishes,
+  offsets: [Offset; 8],
+  script: DrawnScript,
+  stretch: Stretch,
+  absent: Place,
+  seed: u64,
+) {
+  var plan = ring(drawn, offsets)
+  for _, edit delay in plan.links { delay *= stretch }
+  for edit person in plan.readers {
+    for edit wish in person.wishes { wish.within *= stretch }
+  }
+
+  end = add_script(edit plan, script) + 40_000
+  plan.script.push(Cue { at: end / 2, deed: :crash(absent, end) })
+  for id in 0..4 {
+    plan.script.push(Cue {
+      at: 0,
+      repeat: Repeat { period: 6100, last: end },
+      deed: :look_up(id, "quartz"),
+    })
+  }
+
+  watched = watch(plan, seed)
+  for entry in watched.entries { check_read(plan, watched, entry) }
 }
