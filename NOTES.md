@@ -16,7 +16,8 @@
 1. My answer is labeled with the highest wish on my list that its evidence and my whole wait
    satisfy, never a higher one and never a lower one.
 2. If I'm told that notes are under a minute old, no edit that was made a minute ago or more, at any
-   site, is missing from them. A replica is only as fresh as its oldest news from any writer.
+   site, is missing from them. Nor is any edit older than the age that I'm told, under any wish. A
+   replica is only as fresh as its oldest news from any writer.
 3. If none of my wishes is met, I'm told that the read failed, and I get no notes. Every read ends
    once, no later than my longest wish allows.
 4. An answer that meets one of my wishes is never lost or downgraded while my client tries for a

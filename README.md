@@ -29,6 +29,7 @@ that were really made, and says in brackets if it lacked one.
 
 The exit code is 0 if every label was true, even if some reads failed. It's 1 if the audit found a
 false label, which takes clocks that differ by more than `skew`, and 2 for a bad scenario or option.
+A label is false if its wish wasn't met, or if an edit older than its printed age was missing.
 
 ## Writing a scenario
 

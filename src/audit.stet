@@ -27,18 +27,22 @@ pub fn Audit.record(edit self, change: Edit, now: Millis) {
   made.push(Made { at: now, best })
 }
 
-// Judges a note that was handed over at `now` as meeting `wish`.
+// Judges a note that was handed over at `now` as meeting `wish`, and as lacking no edit older than
+// `told_age`. That age is a promise too, even under a wish that sets no limit.
 pub fn Audit.judge(
   self,
   sample: Str,
   note: Edit?,
+  told_age: Millis?,
   wish: Wish,
   started_at: Millis,
   now: Millis,
 ) -> Finding {
   missed_age = @first_missed(sample, note).map(at => now - at)
   is_too_old = missed_age is some(age) and wish.under is some(limit) and age >= limit
-  Finding { missed_age, is_kept: not is_too_old and now - started_at <= wish.within }
+  is_older_than_told = missed_age is some(age) and told_age is some(told) and age > told
+  is_late = now - started_at > wish.within
+  Finding { missed_age, is_kept: not (is_too_old or is_older_than_told or is_late) }
 }
 
 fn Audit.first_missed(self, sample: Str, note: Edit?) -> Millis? {

@@ -3,10 +3,10 @@ fn version(number: Int) -> Edit {
 }
 
 // Judges a note at time 1000, after versions 1, 5, 3 and 7 were made at 100, 200, 300 and 400.
-fn judged(shown: Int?, under: Millis?, within: Millis) -> Finding {
+fn judged(shown: Int?, under: Millis?, within: Millis, told_age: Millis? = none) -> Finding {
   var audit = Audit.new()
   for index, number in [1, 5, 3, 7] { audit.record(version(number), 100 * (index + 1)) }
-  audit.judge("quartz", shown.map(version), Wish { under, within }, 950, 1000)
+  audit.judge("quartz", shown.map(version), told_age, Wish { under, within }, 950, 1000)
 }
 
 test judged {
@@ -20,6 +20,42 @@ test judged {
 }
 
 test "having no note is current if the sample was never edited" {
-  expect Audit.new().judge("opal", none, Wish { under: 1, within: 1 }, 0, 1)
+  expect Audit.new().judge("opal", none, 0, Wish { under: 1, within: 1 }, 0, 1)
     == Finding { missed_age: none, is_kept: true }
+}
+
+test "an edit that's older than the printed age mustn't be missing, whatever the wish" {
+  under: Millis? = each(none, 60_000)
+  expect judged(5, under, 50, told_age: 600).is_kept
+  expect judged(5, under, 50, told_age: 599) == Finding { missed_age: 600, is_kept: false }
+  expect judged(7, under, 50, told_age: 0).is_kept
+}
+
+type Small = Int where 0 <= it <= 5
+type Sample = quartz | opal
+data Drawn { sample: Sample, version: Small, writer: Small }
+
+fn Drawn.as_edit(self) -> Edit {
+  Edit { ..version(@version), sample: @sample.name, writer: @writer }
+}
+
+// One edit is made in each millisecond.
+test "the audit finds the same missing edit as a look at every one" (
+  history: List<Drawn>,
+  shown: Drawn?,
+) {
+  var audit = Audit.new()
+  for at, drawn in history { audit.record(drawn.as_edit(), at) }
+
+  sample = shown?.sample else :quartz
+  first_missed = history.find_where(
+    drawn => drawn.sample == sample
+      and (shown is none
+        or (shown is some(note) and (drawn.version, drawn.writer) > (note.version, note.writer)))
+  )
+
+  note = shown.map(drawn => drawn.as_edit())
+  now = history.size
+  expect audit.judge(sample.name, note, none, Wish { under: none, within: 0 }, now, now).missed_age
+    == first_missed.map(at => now - at)
 }

@@ -161,4 +161,11 @@ pub proof fn no_old_edit_is_missing(
       and now - made >= limit {
     delivery.note is some(note) and not change.beats(note)
   }
+
+  // The same goes for the age that's printed, under any wish.
+  claim if asked.outcome(now) is :met(delivery)
+      and delivery.evidence.age is some(age)
+      and now - made > age {
+    delivery.note is some(note) and not change.beats(note)
+  }
 }

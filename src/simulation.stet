@@ -261,7 +261,8 @@ fn World.finish(edit self, id: ReaderId, read_id: ReadId, outcome: Outcome) -> R
   match outcome {
     :met(delivery) => {
       wish = @plan.readers[id].wishes[delivery.rank]
-      finding = @audit.judge(open.sample, delivery.note, wish, open.started_at, @now)
+      age = delivery.evidence.age
+      finding = @audit.judge(open.sample, delivery.note, age, wish, open.started_at, @now)
       :met(@clients[id].sources[delivery.source], delivery, finding)
     }
     :failed(delay, closest) => :failed(delay, closest)

@@ -146,6 +146,19 @@ test "clocks that differ by more than the skew give a false label, which the aud
   expect endings_after("set skew 1m\n{lines}") == "1 home 2 mounted"
 }
 
+test "the audit also finds a false age, under a wish that's true" {
+  wish = each("any", "under 1h")
+  lines = """
+    reader bo at home wants {wish}
+    clock lab ahead 1m
+    at 20s cut lab home for 5m
+    at 30s edit lab quartz cracked
+    at 100s read bo quartz
+    """
+  expect endings_after(lines) == "0 home 2 mounted (false)"
+  expect endings_after("set skew 1m\n{lines}") == "0 home 2 mounted"
+}
+
 type Place = Int where 0 <= it <= 3     // Sites 0 to 2 are writers, and site 3 is a mirror.
 type Amount = Int where 1 <= it <= 200  // Each use scales it to a time that suits the ring.
 type Offset = Int where -500 <= it <= 500
@@ -236,6 +249,20 @@ fn World.holdings(self, site: SiteId) -> List<Holding> {
   })
 }
 
+// Expects what the proofs take for granted of the simulator: that no replica vouches for a time
+// that a writer's clock hasn't reached, or for an edit that it lacks. `made` has each writer's
+// edits.
+fn World.check_vouching(self, made: [List<Edit>]) {
+  writers = @plan.sites.filter(site => site.is_writer)
+  for server in @servers {
+    for writer, feed in server.replica.feeds {
+      through = feed.through else continue
+      expect through <= @now + writers[writer].clock_offset
+      if made[writer].get(feed.edits.size) is some(lacking) { expect lacking.made_at >= through }
+    }
+  }
+}
+
 // A reply that reached a reader while its read was open, whatever the client then did with it.
 data Arrival { at: Millis, reply: Reply }
 
@@ -247,6 +274,7 @@ fn watch(plan: Scenario, seed: u64) -> Watched {
   var world = World.new(plan, seed), entries = List<Entry>()
   var arrivals = Map<(ReaderId, ReadId), List<Arrival>>()
   var disks = List.filled_by(plan.sites.size, site => Disk { saved: world.holdings(site) })
+  var made = List.filled(plan.sites.count(site => site.is_writer), List<Edit>())
   while not world.is_over() {
     next = copy (world.agenda.peek() else panic("timers keep the agenda from emptying"))
     now = next.order.0
@@ -265,9 +293,12 @@ fn watch(plan: Scenario, seed: u64) -> Watched {
         disks[site].down_until = max(disks[site].down_until, now + length)
       } else if entry.what is :edited(site, change) {
         disks[site].saved[change.writer] = world.holdings(site)[change.writer]
+        expect change.made_at == now + plan.sites[site].clock_offset
+        made[change.writer].push(change)
       }
     }
 
+    world.check_vouching(made)
     for site, disk in disks {
       expect now - disk.save_tick_at <= plan.settings.save
       if now < disk.down_until { expect world.holdings(site) == disk.saved }
@@ -359,6 +390,12 @@ fn check_read(plan: Scenario, watched: Watched, began: Entry) {
 
     if ranked[delivery.rank].under is some(limit)
         and winner_at(entries, sample, ended_at - limit) is some(due) {
+      expect delivery.note is some(note)
+        and (note.version, note.writer) >= (due.version, due.writer)
+    }
+
+    if delivery.evidence.age is some(age)
+        and winner_at(entries, sample, ended_at - age - 1) is some(due) {
       expect delivery.note is some(note)
         and (note.version, note.writer) >= (due.version, due.writer)
     }
