@@ -36,11 +36,17 @@ pub type Feed {
 }
   claim @saved_count <= @edits.size
   claim are_winners(@winners, @edits)
+  claim are_drawn_from(@winners, @edits)
 
 pub spec fn are_winners(winners: Map<Text, Edit>, edits: [Edit]) -> Bool {
   every change in edits {
     winners.get(change.sample) is some(winner) and not change.beats(winner)
   }
+}
+
+// Whether each winner is one of the edits, and is filed under its own sample.
+pub spec fn are_drawn_from(winners: Map<Text, Edit>, edits: [Edit]) -> Bool {
+  every sample, winner in winners { winner.sample == sample and edits.has(winner) }
 }
 
 // Whether the first `count` edits include all those that were made before `through`.

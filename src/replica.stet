@@ -24,6 +24,10 @@ pub spec fn news_is_true_to(news: [Batch], histories: [List<Edit>]) -> Bool {
     and every writer in 0..news.size { news[writer].is_true_to(histories[writer]) }
 }
 
+pub spec fn Replica.holds(self, change: Edit) -> Bool {
+  any feed in @feeds { feed.edits.has(change) }
+}
+
 pub fn Replica.new(writer_count: Size, own: Writer?) -> Replica {
   require writer_count > 0
   claim every histories: List<List<Edit>> {
@@ -56,6 +60,8 @@ fn Replica.note(self, sample: Str) -> Edit? {
     if feed.winners.get(sample) is some(winner) { result is some(note) and not winner.beats(note) }
   }
 
+  claim if result is some(note) { note.sample == sample and @holds(note) }
+
   var note: Edit? = none
   for feed in @feeds {
     winner = feed.winners.get(sample) else continue
@@ -69,6 +75,23 @@ fn Replica.note(self, sample: Str) -> Edit? {
 // Call `vouch` first, or a writer will seem no fresher than its own last edit.
 pub fn Replica.answer(self, sample: Str) -> Answer {
   claim result.as_of == @as_of()
+
+  // The note is an edit that this replica holds, to the sample that was asked for.
+  claim if result.note is some(note) { note.sample == sample and @holds(note) }
+
+  // It's the winner among those, and there's no note only if there are none.
+  claim every feed in @feeds {
+    every change in feed.edits {
+      if change.sample == sample { result.note is some(note) and not change.beats(note) }
+    }
+  }
+
+  // Somebody wrote it.
+  claim every histories: List<List<Edit>> {
+    if @is_true_to(histories) and result.note is some(note) {
+      any history in histories { history.has(note) }
+    }
+  }
 
   // No edit from before `as_of`, by any writer, is missing from the note.
   claim every histories: List<List<Edit>> {
