@@ -37,6 +37,13 @@ pub type Feed {
   claim @saved_count <= @edits.size
   claim are_winners(@winners, @edits)
   claim are_drawn_from(@winners, @edits)
+  claim every method { @keeps_saved_edits_of(old self) }
+
+// Whether every edit that `before` had saved is still here, in its place, and still saved.
+pub spec fn Feed.keeps_saved_edits_of(self, before: Feed) -> Bool {
+  @saved_count >= before.saved_count
+    and every i in 0..before.saved_count { @edits[i] == before.edits[i] }
+}
 
 pub spec fn are_winners(winners: Map<Text, Edit>, edits: [Edit]) -> Bool {
   every change in edits {
@@ -67,6 +74,50 @@ pub spec fn Batch.is_true_to(self, history: [Edit]) -> Bool {
     and every i in 0..@edits.size { @edits[i] == history[@first + i] }
 }
 
+// Whether this is `before` with all that `batch` can add to it, and no other change.
+pub spec fn Feed.has_heard(self, before: Feed, batch: Batch) -> Bool {
+  if batch.first > before.edits.size { return identical(self, before) }
+
+  @edits.size == max(before.edits.size, batch.first + batch.edits.size)
+    and (every i in 0..before.edits.size { @edits[i] == before.edits[i] })
+    and (every i in before.edits.size..@edits.size { @edits[i] == batch.edits[i - batch.first] })
+    and is_later_of(@through, before.through, batch.through)
+    and @saved_count == before.saved_count
+    and @saved_through == before.saved_through
+}
+
+// Having no time at all counts as earlier than any time.
+pub spec fn is_later_of(later: Millis?, a: Millis?, b: Millis?) -> Bool {
+  match (a, b) {
+    (none, _) => later == b
+    (_, none) => later == a
+    (some(x), some(y)) => later is some(time) and time == max(x, y)
+  }
+}
+
+// Whether this holds the edits and the time that `before` held, and has saved them all.
+pub spec fn Feed.has_saved(self, before: Feed) -> Bool {
+  @edits == before.edits
+    and @through == before.through
+    and @saved_count == @edits.size
+    and @saved_through == @through
+}
+
+// Whether this holds just what `before` had saved, and still has it saved.
+pub spec fn Feed.is_last_save_of(self, before: Feed) -> Bool {
+  @edits == before.edits[..before.saved_count]
+    and @through == before.saved_through
+    and @saved_count == before.saved_count
+    and @saved_through == before.saved_through
+}
+
+// Whether this has every edit of `feed` from position `count` on, and its time.
+pub spec fn Batch.is_rest_of(self, feed: Feed, count: Int) -> Bool {
+  @first == min(count, feed.edits.size)
+    and @edits == feed.edits[@first..]
+    and @through == feed.through
+}
+
 pub fn Feed.new() -> Feed {
   claim every history: List<Edit> { result.is_true_to(history) }
   claim result.edits.is_empty() and result.through is none
@@ -80,6 +131,8 @@ pub fn Feed.batch_after(self, count: Size) -> Batch {
     if @is_true_to(history) { result.is_true_to(history) }
   }
 
+  claim result.is_rest_of(self, count)
+
   first = min(count, @edits.size)
   Batch { first, edits: copy @edits[first..], through: @through }
 }
@@ -92,6 +145,7 @@ pub fn Feed.add(edit self, batch: Batch) {
   }
 
   claim if batch.first == (old @edits).size { @edits == old @edits + batch.edits }
+  claim @has_heard(old self, batch)
 
   if batch.first > @edits.size { return }
 
@@ -114,7 +168,7 @@ pub fn Feed.save(edit self) {
     if (old self).is_true_to(history) { @is_true_to(history) }
   }
 
-  claim @edits == old @edits and @saved_count == @edits.size
+  claim @has_saved(old self)
 
   @saved_count = @edits.size
   @saved_through = @through
@@ -126,7 +180,7 @@ pub fn Feed.crash(edit self) {
     if (old self).is_true_to(history) { @is_true_to(history) }
   }
 
-  claim @edits == (old @edits)[..old @saved_count]
+  claim @is_last_save_of(old self)
 
   @edits.truncate(@saved_count)
   @through = @saved_through

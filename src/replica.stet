@@ -9,6 +9,12 @@ pub type Replica {
   pub readonly own: Writer?,       // It's none for a mirror, which takes no edits.
   pub readonly feeds: List<Feed>,  // one for each writer
 }
+  claim every method { @own == old @own and @feeds.size == (old @feeds).size }
+
+  // Nothing that a replica does can lose a saved edit, or leave it unsaved.
+  claim every method {
+    every writer, feed in old @feeds { @feeds[writer].keeps_saved_edits_of(feed) }
+  }
 
 // A note, or none if the sample has none, which reflects every edit made before `as_of`.
 pub data Answer { note: Edit?, as_of: Millis? }
@@ -28,11 +34,25 @@ pub spec fn Replica.holds(self, change: Edit) -> Bool {
   any feed in @feeds { feed.edits.has(change) }
 }
 
+pub spec fn Replica.has_heard(self, before: Replica, news: [Batch]) -> Bool {
+  @feeds.size == before.feeds.size
+    and news.size == before.feeds.size
+    and every writer, feed in before.feeds { @feeds[writer].has_heard(feed, news[writer]) }
+}
+
+// Whether this differs from `before` only in what it has of its own edits.
+pub spec fn Replica.has_same_news_as(self, before: Replica) -> Bool {
+  every writer, feed in before.feeds { @own == writer or identical(@feeds[writer], feed) }
+}
+
 pub fn Replica.new(writer_count: Size, own: Writer?) -> Replica {
   require writer_count > 0
   claim every histories: List<List<Edit>> {
     if histories.size == writer_count { result.is_true_to(histories) }
   }
+
+  claim result.own == own and result.feeds.size == writer_count
+  claim every feed in result.feeds { feed.edits.is_empty() and feed.through is none }
 
   Replica { own, feeds: List.filled(writer_count, Feed.new()) }
 }
@@ -120,6 +140,17 @@ pub fn Replica.vouch(edit self, now: Millis) {
     }
   }
 
+  // A writer's own news is then at least as late as `now`, and nothing else changes.
+  claim if @own is some(own) {
+    feeds.is_later_of(@feeds[own].through, (old @feeds)[own].through, now)
+      and @feeds[own].edits == (old @feeds)[own].edits
+  }
+
+  claim @has_same_news_as(old self)
+
+  // A mirror has nothing to vouch for.
+  claim if @own is none { identical(self, old self) }
+
   own = @own else return
   @feeds[own].add(Batch { first: @feeds[own].edits.size, edits: [], through: now })
 }
@@ -129,7 +160,7 @@ pub fn Replica.vouch(edit self, now: Millis) {
 pub fn Replica.write(edit self, sample: Str, text: Str, now: Millis) -> Edit {
   claim if (old self).note(sample) is some(replaced) { result.beats(replaced) }
   claim result.sample == sample and result.text == text and result.made_at == now
-  claim @own == result.writer
+  claim @own == result.writer and @has_same_news_as(old self)
   claim @feeds[result.writer].edits == (old @feeds)[result.writer].edits + [result]
   claim @feeds[result.writer].saved_count == @feeds[result.writer].edits.size
   claim every histories: List<List<Edit>> {
@@ -149,13 +180,21 @@ pub fn Replica.write(edit self, sample: Str, text: Str, now: Millis) -> Edit {
 }
 
 // Returns how many edits this replica holds from each writer, to ask a peer for the rest.
-pub fn Replica.counts(self) -> List<Size> { @feeds.map(feed => feed.edits.size) }
+pub fn Replica.counts(self) -> List<Size> {
+  claim result.size == @feeds.size
+  claim every writer, feed in @feeds { result[writer] == feed.edits.size }
+
+  @feeds.map(feed => feed.edits.size)
+}
 
 pub fn Replica.news_after(self, counts: [Size]) -> List<Batch> {
   require counts.size == @feeds.size
   claim every histories: List<List<Edit>> {
     if @is_true_to(histories) { news_is_true_to(result, histories) }
   }
+
+  claim result.size == @feeds.size
+  claim every writer, feed in @feeds { result[writer].is_rest_of(feed, counts[writer]) }
 
   List.filled_by(@feeds.size, writer => @feeds[writer].batch_after(counts[writer]))
 }
@@ -169,6 +208,8 @@ pub fn Replica.hear(edit self, news: [Batch]) {
     }
   }
 
+  claim @has_heard(old self, news)
+
   for writer, batch in news { @feeds[writer].add(batch) }
 }
 
@@ -176,6 +217,8 @@ pub fn Replica.save(edit self) {
   claim every histories: List<List<Edit>> {
     if (old self).is_true_to(histories) { @is_true_to(histories) }
   }
+
+  claim every writer, feed in old @feeds { @feeds[writer].has_saved(feed) }
 
   for edit feed in @feeds { feed.save() }
 }
@@ -186,7 +229,7 @@ pub fn Replica.crash(edit self) {
     if (old self).is_true_to(histories) { @is_true_to(histories) }
   }
 
-  claim every writer, feed in old @feeds { @feeds[writer].edits == feed.edits[..feed.saved_count] }
+  claim every writer, feed in old @feeds { @feeds[writer].is_last_save_of(feed) }
 
   for edit feed in @feeds { feed.crash() }
 }
