@@ -233,3 +233,46 @@ pub fn Replica.crash(edit self) {
 
   for edit feed in @feeds { feed.crash() }
 }
+
+// One pull that gets through brings a replica level with its peer, in edits and in freshness.
+pub proof fn a_pull_catches_up(before: Replica, peer: Replica, after: Replica, writer: Size) {
+  require peer.feeds.size == before.feeds.size, writer < peer.feeds.size
+  require after.has_heard(before, peer.news_after(before.counts()))
+
+  claim after.feeds[writer].edits.size
+    == max(before.feeds[writer].edits.size, peer.feeds[writer].edits.size)
+  claim feeds.is_later_of(
+    after.feeds[writer].through,
+    before.feeds[writer].through,
+    peer.feeds[writer].through,
+  )
+}
+
+// Whether, of any two different edits to a sample, one beats the other.
+pub spec fn has_no_ties(histories: [List<Edit>]) -> Bool {
+  every history in histories {
+    every other_history in histories {
+      every change in history {
+        every other in other_history {
+          change.sample != other.sample
+            or change == other
+            or change.beats(other)
+            or other.beats(change)
+        }
+      }
+    }
+  }
+}
+
+// Replicas that have caught up with each other show the same notes, whatever order news came in.
+pub proof fn level_replicas_agree(
+  a: Replica,
+  b: Replica,
+  histories: List<List<Edit>>,
+  sample: Text,
+) {
+  require a.is_true_to(histories), b.is_true_to(histories), has_no_ties(histories)
+  require histories.size > 0, a.counts() == b.counts()
+
+  claim a.answer(sample).note == b.answer(sample).note
+}
