@@ -26,14 +26,52 @@ pub type Reader {
   pending: Map<ReadId, Pending> = Map(),
   last_id: ReadId = 0,
 }
+  claim every id, pending in @pending {
+    id <= @last_id and pending.asked.wishes == @wishes and pending.asked.skew == @skew
+  }
+
+  claim every method {
+    @wishes == old @wishes and @skew == old @skew and @last_id >= old @last_id
+  }
 
 type Pending { sample: Text, asked: Read, search: Search, wake_at: Millis }
 
+// Whether `actions` are a fair next step for the read `id`, which stands at `asked`. Its last
+// action either ends it truthfully, or sets a timer that it can safely wait for.
+spec fn Reader.has_advanced(self, id: ReadId, asked: Read, actions: [Action], now: Int) -> Bool {
+  last = actions.last() else return false
+  if any i in 0..actions.size - 1 { actions[i] is :finish(_) | :wake_at(_) } { return false }
+
+  match last {
+    :finish(outcome) => not @pending.has(id)
+      and asked.is_told_truly(outcome, now)
+      and (outcome is :met(_)
+        or every wish in asked.wishes { now >= asked.started_at + wish.within })
+    :wake_at(until) => @pending.get(id) is some(pending)
+      and pending.asked == asked
+      and pending.wake_at == until
+      and asked.may_wait(now, until)
+    else => false
+  }
+}
+
+spec fn Reader.has_same_reads_as(self, before: Reader, except: ReadId) -> Bool {
+  every id: ReadId {
+    id == except or identical(@pending.get(id), before.pending.get(id))
+  }
+}
+
 pub fn Reader.new(wishes: [Wish], skew: Millis, source_count: Size) -> Reader {
+  claim result.wishes == wishes and result.skew == skew and result.pending.is_empty()
+
   Reader { wishes: copy wishes, skew, known: List.filled(source_count, Estimate.new()) }
 }
 
 pub fn Reader.start(edit self, sample: Str, now: Millis) -> (ReadId, List<Action>) {
+  claim result.0 == old @last_id + 1 and @last_id == result.0
+  claim @has_advanced(result.0, Read.new(@wishes, @skew, now), result.1, now)
+  claim @has_same_reads_as(old self, except: result.0)
+
   @last_id += 1
   id = @last_id
   asked = Read.new(@wishes, @skew, now)
@@ -43,6 +81,24 @@ pub fn Reader.start(edit self, sample: Str, now: Millis) -> (ReadId, List<Action
 
 // A reply that comes after its read has ended still improves the estimates.
 pub fn Reader.receive(edit self, request: Request, reply: Reply, now: Millis) -> List<Action> {
+  // Every reply to an open read is weighed, however long it took, and an ended read stays ended.
+  claim match (old @pending).get(request.id) {
+    some(pending) => @has_advanced(request.id, pending.asked.with_reply(reply), result, now)
+    none => result.is_empty() and not @pending.has(request.id)
+  }
+
+  claim @has_same_reads_as(old self, except: request.id)
+
+  // The harm: a reply meets a wish, and yet the read fails, or ends with a lower label.
+  claim if (old @pending).get(request.id) is some(pending)
+      and result.last() is some(:finish(outcome)) {
+    every rank, wish in @wishes {
+      if pending.asked.would_meet(reply.answer, wish, now) or pending.asked.can_meet(wish, now) {
+        outcome is :met(delivery) and delivery.rank <= rank
+      }
+    }
+  }
+
   @receive_status(reply.source, request.asked_at, reply.answer.as_of, now)
   edit pending = @pending.get(request.id) else return []
   pending.asked.receive(reply)
@@ -60,11 +116,21 @@ pub fn Reader.receive(edit self, request: Request, reply: Reply, now: Millis) ->
 
 // Timers are never canceled, so this ignores one that a reply has overtaken.
 pub fn Reader.wake(edit self, id: ReadId, now: Millis) -> List<Action> {
+  claim if (old @pending).get(id) is some(pending) and now >= pending.wake_at {
+    @has_advanced(id, pending.asked, result, now)
+  } else {
+    result.is_empty() and identical(self, old self)
+  }
+
+  claim @has_same_reads_as(old self, except: id)
+
   if @pending.get(id) is some(pending) and now >= pending.wake_at { @advance(id, now) } else { [] }
 }
 
 // Call this on asking every replica for its status, which keeps estimates current between reads.
 pub fn Reader.note_probes(edit self) {
+  claim identical(@pending, old @pending)
+
   for edit estimate in @known { estimate.note_probe() }
 }
 
@@ -75,10 +141,15 @@ pub fn Reader.receive_status(
   as_of: Millis?,
   now: Millis,
 ) {
+  claim identical(@pending, old @pending)
+
   @known[source].note_reply(asked_at, now, wishes.oldest_possible_age(as_of, now, @skew))
 }
 
 fn Reader.advance(edit self, id: ReadId, now: Millis) -> List<Action> {
+  claim (old @pending).get(id) is some(pending) and @has_advanced(id, pending.asked, result, now)
+  claim @has_same_reads_as(old self, except: id) and @last_id == old @last_id
+
   edit pending = @pending.get(id) else panic("only a pending read is advanced")
   var actions = List<Action>()
   for source in pending.search.close_overdue(now) {

@@ -33,11 +33,7 @@ pub fn Read.new(wishes: [Wish], skew: Millis, now: Millis) -> Read {
 }
 
 pub fn Read.evidence(self, answer: Answer, now: Millis) -> Evidence {
-  claim result.delay == now - @started_at
-  claim match answer.as_of {
-    some(as_of) => result.age is some(age) and age == now - as_of + @skew
-    none => result.age is none
-  }
+  claim @is_evidence_for(answer, result, now)
 
   Evidence { age: wishes.oldest_possible_age(answer.as_of, now, @skew), delay: now - @started_at }
 }
@@ -57,7 +53,19 @@ pub spec fn Read.can_meet(self, wish: Wish, now: Int) -> Bool {
   @freshest is some(reply) and @would_meet(reply.answer, wish, now)
 }
 
+// This read once `reply` has reached it. Of two replies that are equally fresh, the first is kept.
+pub spec fn Read.with_reply(self, reply: Reply) -> Read {
+  is_freshest = match (@freshest, reply.answer.as_of) {
+    (none, _) => true
+    (some(_), none) => false
+    (some(kept), some(as_of)) => not (kept.answer.as_of is some(time) and time >= as_of)
+  }
+
+  if is_freshest { Read { ..self, freshest: reply } } else { self }
+}
+
 pub fn Read.receive(edit self, reply: Reply) {
+  claim self == (old self).with_reply(reply)
   claim @wishes == old @wishes and @skew == old @skew and @started_at == old @started_at
   claim @freshest == reply or @freshest == old @freshest
 
@@ -123,8 +131,39 @@ fn Read.last_deadline(self, among: [Wish], now: Millis) -> Millis {
   last
 }
 
+// Whether it's safe to wait from `now` to `until`: some wish allows that long, and the answer in
+// hand will still have its label.
+pub spec fn Read.may_wait(self, now: Int, until: Int) -> Bool {
+  now < until
+    and (any wish in @wishes { until <= @started_at + wish.within })
+    and every rank in 0..@wishes.size {
+      if @is_highest_met(rank, now) { @can_meet(@wishes[rank], until) }
+    }
+}
+
+// Whether `outcome` is the truth about this read at `now`.
+pub spec fn Read.is_told_truly(self, outcome: Outcome, now: Int) -> Bool {
+  match outcome {
+    :met(delivery) => @is_highest_met(delivery.rank, now)
+      and @freshest is some(reply)
+      and delivery.note == reply.answer.note
+      and delivery.source == reply.source
+      and @is_evidence_for(reply.answer, delivery.evidence, now)
+    :failed(delay, _) => delay == now - @started_at
+      and every wish in @wishes { not @can_meet(wish, now) }
+  }
+}
+
+pub spec fn Read.is_evidence_for(self, answer: Answer, evidence: Evidence, now: Int) -> Bool {
+  evidence.delay == now - @started_at and match answer.as_of {
+    some(as_of) => evidence.age is some(age) and age == now - as_of + @skew
+    none => evidence.age is none
+  }
+}
+
 // Returns what the reader is told if the read ends now.
 pub fn Read.outcome(self, now: Millis) -> Outcome {
+  claim @is_told_truly(result, now)
   claim (result is :failed(_, _)) == every wish in @wishes { not @can_meet(wish, now) }
   claim if result is :met(delivery) {
     @is_highest_met(delivery.rank, now)

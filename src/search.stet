@@ -59,6 +59,8 @@ pub fn Search.close_overdue(edit self, now: Millis) -> List<Source> {
 pub fn Search.advance(edit self, asked: Read, known: [Estimate], now: Millis) -> Progress {
   claim if result.next is :done(outcome) { outcome == asked.outcome(now) }
   claim if result.next is :wait(until) { now < until <= asked.cutoff(now) }
+  claim if result.next is :done(outcome) { asked.is_told_truly(outcome, now) }
+  claim if result.next is :wait(until) { asked.may_wait(now, until) }
   claim if result.next is :done(:failed(_, _)) {
     every wish in asked.wishes { now >= asked.started_at + wish.within }
   }
