@@ -159,6 +159,10 @@ pub fn Replica.vouch(edit self, now: Millis) {
 // always beats the note that it replaces, even if that came from a clock that's ahead.
 pub fn Replica.write(edit self, sample: Str, text: Str, now: Millis) -> Edit {
   claim if (old self).note(sample) is some(replaced) { result.beats(replaced) }
+
+  // The later edit wins, so a version runs ahead of the clock no further than it has to.
+  claim result.version == now
+    or ((old self).note(sample) is some(replaced) and now < result.version == replaced.version + 1)
   claim result.sample == sample and result.text == text and result.made_at == now
   claim @own == result.writer and @has_same_news_as(old self)
   claim @feeds[result.writer].edits == (old @feeds)[result.writer].edits + [result]

@@ -34,6 +34,16 @@ test "a correction wins, even if it's made by a clock that's behind" {
   expect lab.text_of("quartz") == "100 K" and home.text_of("quartz") == "100 K"
 }
 
+test "of two edits that were made apart, the later wins, however many came before the other" {
+  var lab = Replica.new(2, 0), home = Replica.new(2, 1)
+  if each(false, true) { _ = lab.write("quartz", "mounted", 1) }
+  for now in 10..20 { _ = home.write("quartz", "intact", now) }
+  _ = lab.write("quartz", "cracked", 20)
+  lab.pull_from(edit home, 30)
+  home.pull_from(edit lab, 30)
+  expect lab.text_of("quartz") == "cracked" and home.text_of("quartz") == "cracked"
+}
+
 test "edits at the same instant have one winner everywhere" {
   var lab = Replica.new(2, 0), home = Replica.new(2, 1)
   _ = lab.write("quartz", "cracked", 10)
