@@ -65,3 +65,25 @@ test "unanswered probes steer reads away from a replica" {
   reader.note_probes()
   expect request_in(reader.start("quartz", 2000).1, 1).sample == "quartz"
 }
+
+test "one missed reply puts a replica behind a slower one, until its late reply comes" {
+  var reader = informed_reader()
+  (id, actions) = reader.start("quartz", 1000)
+  fallback = request_in(reader.wake(id, 1018), 1)
+  expect reader.answer(fallback, 1, 1000, 1218) is [:finish(:met(_))]
+  expect request_in(reader.start("opal", 1220).1, 1).id == 2
+
+  expect reader.answer(request_in(actions, 0), 0, 1000, 1230).is_empty()
+  expect request_in(reader.start("opal", 1240).1, 0).id == 3
+}
+
+test "a forecast allows for the skew, and a reply that meets no wish is a disappointment" {
+  var reader = Reader.new([Wish { under: 1000, within: 500 }], 1000, 1)
+  reader.receive_status(0, 0, 0, 4)
+  actions = reader.start("quartz", 10).1
+  expect actions[0] is :ask(choice, _)
+    and choice.forecast == :expected(Evidence { age: 1004, delay: 4 })
+    and choice.hope is none
+  expect reader.answer(request_in(actions, 0), 0, 10, 14)[0]
+    == :note_disappointment(0, Evidence { age: 1004, delay: 4 }, none)
+}

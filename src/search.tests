@@ -109,3 +109,55 @@ test "a replica that replied with stale notes is given time to catch up" {
   expect story([Wish { under: 60_000, within: 5000 }], [near], [near_but_stale])
     == "0@0 0@1004 0@2008 0@3012 0@4518 failed@5000"
 }
+
+test "a replica that's known to be good enough comes before one that was never heard from" {
+  expect story([fresh, any_notes], [dead, far], [near, far]) == "1@0 wish 0 from 1@200"
+}
+
+test "the time that's already spent counts against a fallback" {
+  just_in_time = Behavior { delay: 496, lag: 2000 }
+  just_late = Behavior { delay: 497, lag: 2000 }
+  expect story([fresh, any_notes], [near, just_in_time], [near_but_stale, just_in_time])
+    == "0@0 1@4 wish 0 from 1@500"
+  expect story([fresh, any_notes], [near, just_late], [near_but_stale, just_late])
+    == "0@0 wish 1 from 0@4"
+}
+
+test "with an answer in hand, nobody is asked twice" {
+  // The far replica is overdue after 1810ms, which is long after the near one's pause.
+  patient = [Wish { under: 60_000, within: 5000 }, any_notes]
+  expect story(patient, [near, too_far], [near_but_stale, dead]) == "0@0 1@4 wish 1 from 0@1814"
+}
+
+test "with an answer in hand, nobody is asked who should do no better" {
+  quick = [Wish { under: 60_000, within: 300 }, Wish { under: none, within: 300 }]
+  stale = near_but_stale
+  expect story(quick, [stale, stale, far], [stale, stale, dead]) == "2@0 0@282 wish 1 from 0@300"
+}
+
+test "the best replica is given as long as any stand-in allows" {
+  quick = [Wish { under: 60_000, within: 300 }, Wish { under: none, within: 300 }]
+  slower = Behavior { delay: 100, lag: 90_000 }
+  expect story(quick, [near_but_stale, slower, far], [near_but_stale, slower, far])
+    == "2@0 wish 0 from 2@200"
+}
+
+test "a long shot holds up the others only briefly" {
+  stale = Behavior { delay: 200, lag: 90_000 }
+  expect story([fresh], [stale, stale], [dead, far]) == "0@0 1@100 wish 0 from 1@300"
+}
+
+test "with nothing in hand, every replica gets its turn in each round" {
+  expect story([Wish { under: none, within: 4000 }], List.filled(4, far), List.filled(4, dead))
+    == "0@0 1@410 2@820 3@1230 0@1640 1@2050 2@2460 3@2870 0@3280 1@3690 failed@4000"
+}
+
+test "a long read keeps trying to its end" {
+  told = story([Wish { under: none, within: 3_600_000 }], [near], [dead])
+  expect told.ends_with(" failed@3600000")
+
+  last_request = told.words().filter_map(word => word.strip_prefix("0@")?.to_int()).last()
+
+  // Each pause is half of the wait so far.
+  expect last_request is some(time) and time >= 2_400_000
+}
