@@ -36,3 +36,17 @@ test "huge slowdowns add up without overflowing" {
   for _ in 0..10_000 { network.disturb(:slow(Link(0, 1), ages), 1000) }
   expect network.send(0, 1, 0) is [arrival] and arrival > ages
 }
+
+test "slowdowns add up" {
+  var network = network_with("set jitter 0%")
+  network.disturb(:slow(Link(0, 1), 50), 1000)
+  network.disturb(:slow(Link(0, 1), 7), 2000)
+  expect network.send(0, 1, 0) == [157] and network.send(0, 1, 1000) == [1107]
+}
+
+test "a scripted loss takes about its share of the messages" {
+  var network = network_with("")
+  network.disturb(:lose(30), 1000)
+  for _ in 0..2000 { _ = network.send(0, 1, 0) }
+  expect 520 < network.lost < 680
+}

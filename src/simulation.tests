@@ -98,6 +98,57 @@ test "one silent writer makes every replica stale, though it never edits" {
   ) == "1 home 2 mounted"
 }
 
+test "a crash or a cut is over at the instant that its time is up" {
+  expect endings_after(
+    "at 20s crash lab for 1s\nat 21s edit lab quartz dry\nat 40s read ana quartz"
+  ) == "0 home 2 dry"
+  expect endings_after(
+    "at 1s crash home for 1h\nat 49s cut lab home for 1s\nat 50s read ana quartz"
+  ) == "0 lab 200 mounted"
+}
+
+test "actions at the same time follow their lines, and a repeat includes its last time" {
+  repeated = "every 1s from 20s to 21s edit lab quartz repeated"
+  once = "at 21s edit lab quartz once"
+  expect endings_after("{repeated}\n{once}\nat 40s read ana quartz") == "0 home 2 once"
+  expect endings_after("{once}\n{repeated}\nat 40s read ana quartz") == "0 home 2 repeated"
+}
+
+test "a site with many links hears from them all, and its reader can ask any of them" {
+  var text = "mirror hub\nset jitter 0%\nreader ana at hub wants under 1m\n"
+  for spoke in 0..6 { text.add("writer site{spoke}\nlink hub site{spoke} 10ms\n") }
+  text.add("at 1s edit site5 quartz mounted\nat 20s read ana quartz\nat 21s crash hub for 1h\n")
+  for spoke in 0..5 { text.add("at 21s crash site{spoke} for 1h\n") }
+  expect endings("{text}at 45s read ana quartz") == "0 hub 2 mounted, 0 site5 20 mounted"
+}
+
+test "clocks that are all wrong by the same amount change no forecast and no label" {
+  plain = "{two_sites}\nat 20s cut lab home for 2m\nevery 7s from 2s to 3m read ana opal"
+  offset = each("ahead 1h", "behind 1h")
+  shifted = "{plain}\nclock lab {offset}\nclock home {offset}\nclock ana {offset}"
+
+  // The first entry is the edit, which has its writer's time.
+  expect entries_of(parser.parse(shifted), 1)[1..] == entries_of(parser.parse(plain), 1)[1..]
+}
+
+test "a request that arrives twice is answered twice" {
+  text = "{two_sites}\nset sync 1000h\nat 1s read ana quartz"
+  expect run(parser.parse("{text}\nset duplicates 100%"), 1, _ => {}).sent
+    > run(parser.parse(text), 1, _ => {}).sent
+}
+
+test "the seed chooses how long each message takes" {
+  plan = parser.parse("""
+    writer lab
+    mirror home
+    link lab home 100s
+    set sync 1000h
+    reader ana at home wants under 1h within 1h
+    at 0s read ana quartz
+    """)
+  expect entries_of(plan, 1).last()?.at != entries_of(plan, 2).last()?.at
+}
+
 test "a reply that arrives just on its deadline counts" {
   expect endings_after("reader bo at lab wants any within 2ms\nat 1s read bo quartz")
     == "0 lab 2 mounted"
@@ -240,7 +291,7 @@ fn add_script(edit plan: Scenario, script: DrawnScript) -> Millis {
 data Holding { count: Size = 0, through: Millis? = none }
 
 // What a site should have on its disk, worked out from the events alone.
-data Disk { saved: List<Holding>, save_tick_at: Millis = 0, down_until: Millis = 0 }
+data Disk { saved: List<Holding>, save_tick_at: Millis? = none, down_until: Millis = 0 }
 
 fn World.holdings(self, site: SiteId) -> List<Holding> {
   @servers[site].replica.feeds.map(feed => Holding {
@@ -279,6 +330,7 @@ fn watch(plan: Scenario, seed: u64) -> Watched {
     next = copy (world.agenda.peek() else panic("timers keep the agenda from emptying"))
     now = next.order.0
     if next.event is :save_timer(site) {
+      if disks[site].save_tick_at is some(last) { expect now == last + plan.settings.save }
       disks[site].save_tick_at = now
       if now >= disks[site].down_until { disks[site].saved = world.holdings(site) }
     } else if next.event is :reach_reader(id, :answer(request, reply))
@@ -300,7 +352,7 @@ fn watch(plan: Scenario, seed: u64) -> Watched {
 
     world.check_vouching(made)
     for site, disk in disks {
-      expect now - disk.save_tick_at <= plan.settings.save
+      expect now - (disk.save_tick_at else 0) <= plan.settings.save
       if now < disk.down_until { expect world.holdings(site) == disk.saved }
     }
   }
