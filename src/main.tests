@@ -52,6 +52,55 @@ test "a false label is pointed out, and makes the exit code 1" with scenarios {
   })
 }
 
+test "a false age is pointed out too, though the wish was for any notes" with scenarios {
+  with_tool(() => {
+    result = run_command("-", input: """
+      writer lab
+      mirror home
+      link lab home 100ms
+      set jitter 0%
+      set sync 100ms
+      clock lab ahead 1s
+      reader ana at home wants any
+      at 1s cut lab home for 1m
+      at 1.5s edit lab quartz cracked
+      at 5s read ana quartz
+      """)
+    expect result.exit_code == 1
+    expect result.stdout.contains("[audit: lacks an edit made 3.502s ago] [audit: FALSE LABEL]")
+    expect result.stdout.ends_with("audit: 1 of 1 labels false\n")
+  })
+}
+
+test "a read that fails shows the age that fell short, and none of the notes" with scenarios {
+  with_tool(() => {
+    result = run_command("-", input: """
+      writer lab
+      set skew 1s
+      reader ana at lab wants under 1s within 50ms
+      at 0s edit lab quartz mounted
+      at 61m read ana quartz
+      """)
+    expect result.exit_code == 0 and result.stdout.count("mounted") == 1
+    expect result.stdout.contains(
+      "\n61:00.050  ana #1     FAILED after 50ms: the freshest reply met no wish (age 1.049s)\n"
+    )
+  })
+}
+
+test "the totals show the slowest read, which needn't be the last" with scenarios {
+  with_tool(() => {
+    result = run_command("--quiet -", input: """
+      writer lab
+      reader ana at lab wants any
+      at 1s crash lab for 50ms
+      at 1s read ana quartz
+      at 2s read ana quartz
+      """)
+    expect result.stdout.lines()[1] == "ana     1. any notes within 10s      2    102ms"
+  })
+}
+
 test "the built-in scenario runs the same way for the same seed" with scenarios {
   with_tool(() => {
     first = run_command("--seed 7")
@@ -60,10 +109,16 @@ test "the built-in scenario runs the same way for the same seed" with scenarios 
   })
 }
 
+fn crash_lines(options: Str) -> Text {
+  run_command(options).stdout.lines().filter(line => line.contains("crashes for")).join("\n")
+}
+
 test "losses and crashes can be added from the command line" with scenarios {
   with_tool(() => {
     // The script has two crashes of its own.
     expect run_command("--crashes 5").stdout.count("crashes for") == 7
+
+    expect crash_lines("--crashes 5 --seed 7") != crash_lines("--crashes 5 --seed 8")
 
     cut_off = run_command("--loss 100")
     expect cut_off.exit_code == 0 and not cut_off.stdout.contains("MET wish 1")

@@ -90,3 +90,17 @@ test mistake_in {
 }
 
 expect parse("mirror cloud") fails Mistake { line: none, .. }
+
+test "what isn't set has the default that README.md gives" {
+  parsed = parse("writer lab\nreader ana at lab wants any")
+  expect parsed.readers[0].wishes == [Wish { under: none, within: 10_000 }]
+  expect parsed.settings == Settings {
+    sync: 5000,
+    save: 30_000,
+    probe: 10_000,
+    skew: 0,
+    loss: 0,
+    duplicates: 0,
+    jitter: 20,
+  }
+}

@@ -210,6 +210,17 @@ test "the audit also finds a false age, under a wish that's true" {
   expect endings_after("set skew 1m\n{lines}") == "0 home 2 mounted"
 }
 
+// No real client is late, so this one's answer is made up.
+test "the audit times a read by itself, and doesn't take the client's word" {
+  delay = each(500, 501)
+  var world = World.new(parser.parse(two_sites), 1)
+  world.perform(:look_up(0, "quartz"))
+  world.now = delay
+  evidence = wishes.Evidence { age: 0, delay: 2 }
+  ending = world.finish(0, 1, :met(reads.Delivery { rank: 0, evidence, source: 0, note: none }))
+  expect ending is :met(_, _, finding) and finding.is_kept == (delay == 500)
+}
+
 type Place = Int where 0 <= it <= 3     // Sites 0 to 2 are writers, and site 3 is a mirror.
 type Amount = Int where 1 <= it <= 200  // Each use scales it to a time that suits the ring.
 type Offset = Int where -500 <= it <= 500
