@@ -83,24 +83,57 @@ reads, takes about eight seconds.
 
 ## What's proved
 
-- A label is the highest wish that the answer's age and the whole wait satisfy. A read's result is a
-  failure exactly when the freshest reply meets no wish, or there's none (src/reads.stet).
-- A read that waits is told to wake no later than its longest wish allows, and before the answer in
-  hand would lose its label. It doesn't fail while there's time left for any wish (src/search.stet).
-- A replica's freshness is that of its oldest news from any writer, and it has none until it has
-  heard from them all (src/replica.stet).
-- Editing, passing on news, saving and crashing never leave a replica vouching for a time whose edits
-  it lacks, even if news is lost, late or repeated. So a note that's labeled "under a minute old" is
-  the same as, or wins over, every edit to it from a minute ago or more. This assumes that clocks
-  are within `skew` and never run backward.
-- An edit is saved as it's made and wins over the note that it replaces. A crash keeps the saved edits.
+The proofs are about one node's calls, and cover those that return. They don't cover the simulator
+that makes the calls.
+
+A reader's client (src/reader.stet, src/search.stet and src/reads.stet):
+
+- Every reply that's passed to an open read is weighed, however long it took, and the freshest is
+  kept. It changes no other read.
+- A label is the highest wish that the freshest reply's age and the whole wait satisfy. The note,
+  age and delay that are handed over are that reply's. A read fails only if that reply meets no
+  wish, or there's none, and then only once its longest wish has run out.
+- Starting a read, a reply to it and its due timer each either end it or set a timer. That's no
+  later than its longest wish allows, and before the answer in hand would lose its label. A reply or
+  a timer for a read that has ended does nothing to it.
+
+A replica (src/replica.stet and src/feeds.stet):
+
+- An answer's note is an edit that the replica holds, to the sample that was asked for, and none of
+  those beats it. There's no note only if there's no such edit.
+- Its freshness is that of its oldest news from any writer, and it has none until it has heard from
+  them all. When a writer vouches, its own news becomes at least as late as its clock.
+- It sends a peer all that the peer lacks, and takes in all that it hears, unless that would leave a
+  gap. So one pull that gets through, with no crash in between, leaves it lacking nothing that its
+  peer had.
+- An edit is saved as it's made, and wins over the note that it replaces. Its version is its
+  writer's time, unless it has to be higher for that.
+- A save keeps all the edits and times that are held, and a crash goes back to exactly those.
+  Nothing that a replica does loses a saved edit, or leaves it unsaved.
+
+These last ones assume that news comes from other replicas unaltered, though it may be lost, late or
+repeated, and that clocks never run backward:
+
+- Editing, vouching, passing on news, saving and crashing never leave a replica vouching for a time
+  whose edits it lacks, or showing a note that nobody wrote.
+- So a note that's labeled "under a minute old" is the same as, or wins over, every edit to it from
+  a minute ago or more. The same goes for every edit older than the age that it's given, under any
+  wish. This also assumes that clocks are within `skew`.
+- Two replicas that hold as many edits from each writer show the same notes. This also assumes that
+  no two edits to a note have both the same writer and the same version.
 
 ## What's only tested
 
-- That the client and the simulator connect those rules properly, so that each read ends once and on
-  time, its note is a real edit of the right sample, and all sites agree once the trouble is over.
-  src/simulation.tests checks this on generated scripts of losses, crashes and wrong clocks.
-- The estimates, the choice of a replica and the falling back.
+- That the simulator connects the nodes properly: it delivers each reply, wakes each read on time,
+  saves on time, and makes a crash forget the rest. Also that a client asks for the right sample,
+  and that all sites agree once the trouble is over. src/simulation.tests checks these on generated
+  scripts of losses, crashes, slow links and wrong clocks. It judges each read by the replies that
+  reached it and the edits that were really made.
+- That a client asks anyone at all, and whom: the estimates, the choice and the falling back.
+- That the same scenario and seed give the same run.
 - The scenario's syntax, the network, the audit and what's printed.
 
-Every run also audits each label's freshness and delay as it goes. Overflow is checked at run time.
+## What's checked as it runs
+
+Every run audits each answer against the true time and edits: its wish's age and delay, and the age
+that's printed. Overflow and indexes are checked too, and would stop the program.
