@@ -98,6 +98,39 @@ test "one silent writer makes every replica stale, though it never edits" {
   ) == "1 home 2 mounted"
 }
 
+// The slowdown has taught the client to wait more than 10s for the lab.
+test "a reader goes back to its own site, and doesn't spend its whole wait on a lost request" {
+  text = """
+    writer lab
+    mirror home
+    link lab home 100ms
+    set save 1s
+    reader ana at home wants under 1m within 500ms, any
+    at 0s edit lab quartz mounted
+    at 15s slow lab home by 4s for 10s
+    at 29s cut lab home for 1m
+    at 30s crash home for 100ms
+    at 30s read ana quartz
+    """
+  ending = endings(text)
+  expect ending.starts_with("1 home ") and ending.ends_with(" mounted")
+}
+
+// Its own site has missed two probes, so the client starts with the lab.
+test "a reader with a short wish still asks its own site, after one that's too far away" {
+  text = """
+    mirror lab
+    writer home
+    link lab home 130ms
+    reader ana at home wants any within 100ms
+    at 0s edit home quartz mounted
+    at 5s crash home for 30s
+    at 36s read ana quartz
+    """
+  ending = endings(text)
+  expect ending.starts_with("0 home ") and ending.ends_with(" mounted")
+}
+
 test "a crash or a cut is over at the instant that its time is up" {
   expect endings_after(
     "at 20s crash lab for 1s\nat 21s edit lab quartz dry\nat 40s read ana quartz"
