@@ -65,6 +65,17 @@ pub fn Search.advance(edit self, asked: Read, known: [Estimate], now: Millis) ->
     every wish in asked.wishes { now >= asked.started_at + wish.within }
   }
 
+  // The harm: a read runs out waiting for one replica, and another could have answered. So with
+  // nothing in hand, it waits into the second half of its time only if every replica has been
+  // asked, and none is due to be asked again.
+  claim if result.next is :wait(until)
+      and asked.label(now) is none
+      and (every wish in asked.wishes { until > asked.started_at + wish.within / 2 }) {
+    every source in 0..known.size {
+      @attempts.get(source) is some(attempt) and until <= attempt.retry_at
+    }
+  }
+
   cutoff = asked.cutoff(now)
   if now >= cutoff { return Progress { next: :done(asked.outcome(now)) } }
 

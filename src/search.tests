@@ -161,3 +161,35 @@ test "a long read keeps trying to its end" {
   // Each pause is half of the wait so far.
   expect last_request is some(time) and time >= 2_400_000
 }
+
+type Length = Int where 1 <= it <= 5000
+data Drawn { delay: Length, is_stale: Bool, is_dead: Bool }
+type Rivals = List<(Drawn, Drawn)> where it.size <= 6
+
+fn Drawn.behavior(self) -> Behavior {
+  Behavior { delay: @delay, lag: if @is_stale { 90_000 } else { 2000 }, is_dead: @is_dead }
+}
+
+// Each rival is drawn twice: as the reader believes it to be, and as it is.
+test "a read doesn't fail if some replica can meet its longest wish in half of the time" (
+  rivals: Rivals,
+  believed_of_good: Drawn,
+  good_delay: Length,
+  place: u8,
+  spare: Length,
+  other_wish: Length?,
+) {
+  var believed = rivals.map(rival => rival.0.behavior())
+  var actual = rivals.map(rival => rival.1.behavior())
+  at = Int(place) % (rivals.size + 1)
+  believed.insert(at, believed_of_good.behavior())
+  actual.insert(at, Behavior { delay: good_delay, lag: 2000 })
+
+  longest = 2 * good_delay + spare - 1
+  var ranked: List<Wish> = [Wish { under: 60_000, within: longest }]
+  if other_wish is some(within) {
+    ranked.push(Wish { under: none, within: min(within, longest) })
+  }
+
+  expect not story(ranked, believed, actual).contains("failed")
+}

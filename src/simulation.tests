@@ -497,6 +497,14 @@ fn check_read(plan: Scenario, watched: Watched, began: Entry) {
     }
   } else {
     expect ending is :failed(waited, _) and waited == delay and delay == longest
+
+    // It gave every replica at least half of that time to answer.
+    home = plan.readers[id].site
+    for site in [home] + plan.neighbors(home) {
+      expect steps.any(
+        ((at, step)) => step is :asked(asked, _) and asked == site and at - began.at <= longest / 2
+      )
+    }
   }
 
   // A reply that met a lower wish than was hoped for is the least that the read ends with.
