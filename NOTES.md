@@ -43,6 +43,10 @@
   missed replies, and then the quickest. After two misses in a row, a replica is a last resort.
 - With an answer in hand, a client only asks replicas that it hasn't asked and expects to do better.
   With none, it keeps trying them all, with growing pauses, until its longest wish runs out.
+- Once half of its longest wish has gone, a client no longer waits for one replica before it asks
+  the next. So with nothing in hand, it has asked them all by then.
+- In one read, a replica isn't asked again until its last request is overdue and at least 100ms
+  old, or for 1s after it has replied.
 - A cut, a slowdown or a loss affects the messages that are sent while it lasts. Slowdowns add up.
 - Actions at the same time happen in the order of their lines. A run ends when the last action has
   begun and the last read has ended.

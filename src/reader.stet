@@ -158,7 +158,7 @@ fn Reader.advance(edit self, id: ReadId, now: Millis) -> List<Action> {
   }
 
   progress = pending.search.advance(pending.asked, @known, now)
-  if progress.choice is some(choice) {
+  for choice in progress.choices {
     actions.push(:ask(choice, Request { id, sample: pending.sample, asked_at: now }))
   }
 

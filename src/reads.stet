@@ -125,6 +125,13 @@ pub fn Read.cutoff(self, now: Millis) -> Millis {
   cutoff
 }
 
+// Returns when half of the longest wish's time has gone.
+pub fn Read.halfway(self) -> Millis {
+  claim result == @started_at or any wish in @wishes { result == @started_at + wish.within / 2 }
+
+  @started_at + (@last_deadline(@wishes, @started_at) - @started_at) / 2
+}
+
 fn Read.last_deadline(self, among: [Wish], now: Millis) -> Millis {
   var last = now
   for wish in among { last = max(last, @started_at + wish.within) }

@@ -20,7 +20,7 @@ type Attempt {
   count: Size,  // of requests to it in this read
   hope: Rank?,
   is_open: Bool = true,
-  fall_back_at: Millis,  // Until then, nobody else is asked.
+  fall_back_at: Millis,  // Until then, nobody else is asked in the first half of the read.
   due_at: Millis,        // After that, it's a miss, though a late reply is still used.
   retry_at: Millis,
 }
@@ -29,7 +29,7 @@ type Attempt {
 pub data Choice { source: Source, forecast: Forecast, hope: Rank? }
 
 pub type Next = wait(until: Millis) | done(Outcome)
-pub data Progress { choice: Choice? = none, next: Next }
+pub data Progress { choices: List<Choice> = [], next: Next }
 
 pub fn Search.new() -> Search { Search {} }
 
@@ -80,20 +80,35 @@ pub fn Search.advance(edit self, asked: Read, known: [Estimate], now: Millis) ->
   if now >= cutoff { return Progress { next: :done(asked.outcome(now)) } }
 
   held = asked.label(now)
-  choice = @choose(asked, known, now)
-  if choice is some(chosen) { @note_request(chosen, asked, known, now) }
+  var choices = List<Choice>()
+  while @choose(asked, known, now) is some(choice) {
+    @note_request(choice, asked, known, now)
+    choices.push(choice)
+  }
 
   is_hopeful = @attempts.any((_, attempt) => attempt.is_open and is_worth_it(attempt.hope, held))
   if held is not none and not is_hopeful { return Progress { next: :done(asked.outcome(now)) } }
 
-  var until = cutoff
-  for _, attempt in @attempts {
-    for time in [attempt.fall_back_at, attempt.due_at, attempt.retry_at] {
-      if now < time < until { until = time }
-    }
+  halfway = asked.halfway()
+  latest = if now < halfway < cutoff { halfway } else { cutoff }
+  Progress { choices, next: :wait(@next_timer(now, latest)) }
+}
+
+// Returns the first time after `now` at which a request needs attention, or else `latest`.
+fn Search.next_timer(self, now: Millis, latest: Millis) -> Millis {
+  claim if now < latest { now < result <= latest }
+  claim every _, attempt in @attempts {
+    if now < attempt.retry_at { result <= attempt.retry_at }
   }
 
-  Progress { choice, next: :wait(until) }
+  var until = latest
+  for _, attempt in @attempts {
+    if now < attempt.fall_back_at < until { until = attempt.fall_back_at }
+    if now < attempt.due_at < until { until = attempt.due_at }
+    if now < attempt.retry_at < until { until = attempt.retry_at }
+  }
+
+  until
 }
 
 // With nothing in hand, even a replica that looks hopeless is worth trying, as estimates can be
@@ -121,12 +136,21 @@ fn hope_for(asked: Read, forecast: Forecast, time: Millis) -> Rank? {
 // Returns the replica to ask now, if any. Those that were asked least come first, and then those
 // that should meet a higher wish, those that have missed fewer replies, and the quicker ones.
 fn Search.choose(self, asked: Read, known: [Estimate], now: Millis) -> Choice? {
-  held = asked.label(now)
-  for _, attempt in @attempts {
-    if attempt.is_open and now < attempt.fall_back_at and is_worth_it(attempt.hope, held) {
-      return none
+  claim if result is none and asked.label(now) is none and now >= asked.halfway() {
+    every source in 0..known.size {
+      @attempts.get(source) is some(attempt) and now < attempt.retry_at
     }
   }
+
+  held = asked.label(now)
+  is_waiting = @attempts.any(
+    (_, attempt) => attempt.is_open
+      and now < attempt.fall_back_at
+      and is_worth_it(attempt.hope, held)
+  )
+
+  // An estimate can be wrong by more than the whole wait, so it only holds up others until halfway.
+  if is_waiting and now < asked.halfway() { return none }
 
   var choices = List<Choice>()
   for source, estimate in known {

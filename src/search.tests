@@ -5,6 +5,12 @@ import ./wishes { Wish }
 const fresh = Wish { under: 60_000, within: 500 }
 const any_notes = Wish { under: none, within: 10_000 }
 
+// The lower wish runs out before the read is halfway through.
+const quick_fallback: List<Wish> = [
+  Wish { under: 60_000, within: 1000 },
+  Wish { under: none, within: 300 },
+]
+
 // How a replica behaves. One that's dead never replies.
 data Behavior { delay: Millis, lag: Millis, is_dead: Bool = false }
 
@@ -38,7 +44,7 @@ fn story(ranked: [Wish], believed: [Behavior], actual: [Behavior]) -> Text {
 
     _ = search.close_overdue(now)
     progress = search.advance(asked, known, now)
-    if progress.choice is some(choice) {
+    for choice in progress.choices {
       told.add("{choice.source}@{now} ")
       behavior = actual[choice.source]
       if not behavior.is_dead { arrivals.push((now + behavior.delay, choice.source)) }
@@ -84,8 +90,7 @@ test "an answer in hand isn't lost by waiting for a better one" {
 }
 
 test "the fallback is asked while there's still time for it" {
-  quick = [Wish { under: 60_000, within: 300 }, Wish { under: none, within: 300 }]
-  expect story(quick, [near_but_stale, far], [near_but_stale, dead])
+  expect story(quick_fallback, [near_but_stale, far], [near_but_stale, dead])
     == "1@0 0@282 wish 1 from 0@300"
 }
 
@@ -130,16 +135,26 @@ test "with an answer in hand, nobody is asked twice" {
 }
 
 test "with an answer in hand, nobody is asked who should do no better" {
-  quick = [Wish { under: 60_000, within: 300 }, Wish { under: none, within: 300 }]
   stale = near_but_stale
-  expect story(quick, [stale, stale, far], [stale, stale, dead]) == "2@0 0@282 wish 1 from 0@300"
+  expect story(quick_fallback, [stale, stale, far], [stale, stale, dead])
+    == "2@0 0@282 wish 1 from 0@300"
 }
 
 test "the best replica is given as long as any stand-in allows" {
-  quick = [Wish { under: 60_000, within: 300 }, Wish { under: none, within: 300 }]
   slower = Behavior { delay: 100, lag: 90_000 }
-  expect story(quick, [near_but_stale, slower, far], [near_but_stale, slower, far])
+  expect story(quick_fallback, [near_but_stale, slower, far], [near_but_stale, slower, far])
     == "2@0 wish 0 from 2@200"
+}
+
+test "halfway through a read, waiting for one replica no longer holds up the others" {
+  quick = [Wish { under: 60_000, within: 300 }, Wish { under: none, within: 300 }]
+  stale = near_but_stale
+  slower = Behavior { delay: 100, lag: 90_000 }
+  expect story(quick, [stale, far], [stale, dead]) == "1@0 0@150 wish 1 from 0@300"
+  expect story(quick, [stale, stale, far], [stale, stale, dead])
+    == "2@0 0@150 1@150 wish 1 from 0@300"
+  expect story(quick, [stale, slower, far], [stale, slower, far])
+    == "2@0 0@150 1@150 wish 0 from 2@200"
 }
 
 test "a long shot holds up the others only briefly" {
@@ -149,7 +164,7 @@ test "a long shot holds up the others only briefly" {
 
 test "with nothing in hand, every replica gets its turn in each round" {
   expect story([Wish { under: none, within: 4000 }], List.filled(4, far), List.filled(4, dead))
-    == "0@0 1@410 2@820 3@1230 0@1640 1@2050 2@2460 3@2870 0@3280 1@3690 failed@4000"
+    == "0@0 1@410 2@820 3@1230 0@1640 1@2000 2@2000 3@2000 0@2460 1@3000 2@3000 3@3000 0@3690 failed@4000"
 }
 
 test "a long read keeps trying to its end" {

@@ -112,8 +112,7 @@ test "a reader goes back to its own site, and doesn't spend its whole wait on a 
     at 30s crash home for 100ms
     at 30s read ana quartz
     """
-  ending = endings(text)
-  expect ending.starts_with("1 home ") and ending.ends_with(" mounted")
+  expect endings(text) == "1 home 5002 mounted"
 }
 
 // Its own site has missed two probes, so the client starts with the lab.
@@ -127,8 +126,7 @@ test "a reader with a short wish still asks its own site, after one that's too f
     at 5s crash home for 30s
     at 36s read ana quartz
     """
-  ending = endings(text)
-  expect ending.starts_with("0 home ") and ending.ends_with(" mounted")
+  expect endings(text) == "0 home 52 mounted"
 }
 
 test "a crash or a cut is over at the instant that its time is up" {
