@@ -185,6 +185,23 @@ test "a reply that arrives just on its deadline counts" {
     == "0 lab 2 mounted"
 }
 
+// The replies from `old`, which knows nothing, and from the lab both arrive after 502ms.
+test "a reply that arrives just on its deadline counts, though a useless one came with it" {
+  text = """
+    mirror home
+    mirror old
+    writer lab
+    link home old 250ms
+    link home lab 200ms
+    set jitter 0%
+    reader ana at home wants under 1m within 502ms
+    at 0s edit lab quartz mounted
+    at 0s cut home lab for 25s
+    at 25s read ana quartz
+    """
+  expect endings(text) == "0 lab 502 mounted"
+}
+
 // The reader's own replica is asked first, and given 250ms.
 test "a reply counts however long it took, as long as it meets a wish" {
   one_way = each(750, 751, 4000, 600_000)
