@@ -99,6 +99,17 @@ pub fn Reader.receive(edit self, request: Request, reply: Reply, now: Millis) ->
     }
   }
 
+  // Nor does a reply rule out a wish on its deadline, when another that's just as early may meet
+  // it.
+  claim if (old @pending).get(request.id) is some(pending)
+      and result.last() is some(:finish(outcome)) {
+    every rank, wish in @wishes {
+      if now == pending.asked.started_at + wish.within {
+        outcome is :met(delivery) and delivery.rank <= rank
+      }
+    }
+  }
+
   @receive_status(reply.source, request.asked_at, reply.answer.as_of, now)
   edit pending = @pending.get(request.id) else return []
   pending.asked.receive(reply)
