@@ -55,6 +55,17 @@ spec fn Reader.has_advanced(self, id: ReadId, asked: Read, actions: [Action], no
   }
 }
 
+// Whether `actions` leave the read `id`, which stands at `asked`, to a timer that's due at once.
+// That's only allowed on a wish's deadline.
+spec fn Reader.has_deferred(self, id: ReadId, asked: Read, actions: [Action], now: Int) -> Bool {
+  (any wish in asked.wishes { now == asked.started_at + wish.within })
+    and actions.last() == :wake_at(now)
+    and (every i in 0..actions.size - 1 { actions[i] is :note_disappointment(_, _, _) })
+    and @pending.get(id) is some(pending)
+    and pending.asked == asked
+    and pending.wake_at == now
+}
+
 spec fn Reader.has_same_reads_as(self, before: Reader, except: ReadId) -> Bool {
   every id: ReadId {
     id == except or identical(@pending.get(id), before.pending.get(id))
@@ -84,6 +95,7 @@ pub fn Reader.receive(edit self, request: Request, reply: Reply, now: Millis) ->
   // Every reply to an open read is weighed, however long it took, and an ended read stays ended.
   claim match (old @pending).get(request.id) {
     some(pending) => @has_advanced(request.id, pending.asked.with_reply(reply), result, now)
+      or @has_deferred(request.id, pending.asked.with_reply(reply), result, now)
     none => result.is_empty() and not @pending.has(request.id)
   }
 
@@ -120,6 +132,12 @@ pub fn Reader.receive(edit self, request: Request, reply: Reply, now: Millis) ->
   rank = wishes.label(@wishes, evidence)
   if (rank else @wishes.size) > (hope else @wishes.size - 1) {
     actions.push(:note_disappointment(reply.source, evidence, rank))
+  }
+
+  // A better reply may still come in this millisecond, so leave the next step to a timer.
+  if pending.asked.is_on_deadline(now) {
+    pending.wake_at = now
+    return actions + [:wake_at(now)]
   }
 
   actions + @advance(request.id, now)

@@ -58,6 +58,21 @@ test "a timer moves a read on, but not before its time" {
     and choice.source == 1
 }
 
+test "a stale reply on the deadline leaves room for a fresh one, and then the timer ends the read" {
+  var reader = informed_reader()
+  (id, actions) = reader.start("quartz", 100_000)
+  fallback = request_in(reader.wake(id, 100_018), 1)
+  expect reader.answer(request_in(actions, 0), 0, 0, 100_500).last() == :wake_at(100_500)
+
+  if each(false, true) {
+    expect reader.answer(fallback, 1, 100_000, 100_500).last() is some(:finish(:met(delivery)))
+      and delivery.rank == 0
+    expect reader.wake(id, 100_500).is_empty()
+  } else {
+    expect reader.wake(id, 100_500).last() is some(:finish(:met(delivery))) and delivery.rank == 1
+  }
+}
+
 test "unanswered probes steer reads away from a replica" {
   var reader = informed_reader()
   reader.note_probes()

@@ -125,6 +125,11 @@ pub fn Read.cutoff(self, now: Millis) -> Millis {
   cutoff
 }
 
+// Whether this is the last millisecond for a wish above the one in hand.
+pub fn Read.is_on_deadline(self, now: Millis) -> Bool {
+  @wishes[..(@label(now) else @wishes.size)].any(wish => now == @started_at + wish.within)
+}
+
 // Returns when half of the longest wish's time has gone.
 pub fn Read.halfway(self) -> Millis {
   claim result == @started_at or any wish in @wishes { result == @started_at + wish.within / 2 }
