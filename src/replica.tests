@@ -125,3 +125,24 @@ fn pull_from_all(edit replicas: List<Replica>, site: Int, now: Millis) {
     }
   }
 }
+
+// A test has a limit on its work, which a call that went through the old edits or notes would
+// break.
+test "no call takes longer as saved edits and samples pile up" {
+  call = each("answer", "save", "crash")
+  var lab = Replica.new(1, 0), home = Replica.new(1, none)
+  for now in 0..60_000 {
+    sample = "sample{now / 2}"
+    _ = lab.write(sample, "at {now}", now)
+    home.pull_from(edit lab, now)
+    if now % 2 == 0 { home.save() }
+    match call {
+      "answer" => expect home.text_of(sample) == "at {now}"
+      "save" => home.save()
+      else => {
+        home.crash()
+        expect home.text_of(sample) == "at {now - now % 2}"
+      }
+    }
+  }
+}
