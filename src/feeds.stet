@@ -30,13 +30,18 @@ pub data Batch { first: Size, edits: List<Edit>, through: Millis? }
 pub type Feed {
   pub readonly edits: List<Edit> = [],
   pub readonly through: Millis? = none,  // It's none until there has been news from the writer.
-  pub readonly winners: Map<Text, Edit> = Map(),  // by sample
   pub readonly saved_count: Size = 0,
   pub readonly saved_through: Millis? = none,
+
+  // These are by sample. They're kept apart so that a crash needn't go through the saved edits.
+  saved_winners: Map<Text, Edit> = Map(),
+  unsaved_winners: Map<Text, Edit> = Map(),
 }
   claim @saved_count <= @edits.size
-  claim are_winners(@winners, @edits)
-  claim are_drawn_from(@winners, @edits)
+  claim are_winners(@saved_winners, @edits[..@saved_count])
+  claim are_winners(@unsaved_winners, @edits[@saved_count..])
+  claim are_drawn_from(@saved_winners, @edits[..@saved_count])
+  claim are_drawn_from(@unsaved_winners, @edits)
   claim every method { @keeps_saved_edits_of(old self) }
 
 // Whether every edit that `before` had saved is still here, in its place, and still saved.
@@ -125,6 +130,21 @@ pub fn Feed.new() -> Feed {
   Feed {}
 }
 
+// Returns the winner among this writer's edits to `sample`, or none if there are none.
+pub fn Feed.winner(self, sample: Str) -> Edit? {
+  claim if result is some(winner) { winner.sample == sample and @edits.has(winner) }
+  claim every change in @edits {
+    if change.sample == sample { result is some(winner) and not change.beats(winner) }
+  }
+
+  saved = @saved_winners.get(sample) else return @unsaved_winners.get(sample)
+  if @unsaved_winners.get(sample) is some(unsaved) and unsaved.beats(saved) {
+    unsaved
+  } else {
+    saved
+  }
+}
+
 // Returns what a peer lacks if it holds `count` of this writer's edits.
 pub fn Feed.batch_after(self, count: Size) -> Batch {
   claim every history: List<Edit> {
@@ -151,7 +171,7 @@ pub fn Feed.add(edit self, batch: Batch) {
 
   held = @edits.size - batch.first
   for change in batch.edits[min(held, batch.edits.size)..] {
-    keep_if_winner(edit @winners, change)
+    keep_if_winner(edit @unsaved_winners, change)
     @edits.push(change)
   }
 
@@ -170,6 +190,8 @@ pub fn Feed.save(edit self) {
 
   claim @has_saved(old self)
 
+  for change in @edits[@saved_count..] { keep_if_winner(edit @saved_winners, change) }
+  @unsaved_winners = Map()
   @saved_count = @edits.size
   @saved_through = @through
 }
@@ -184,6 +206,5 @@ pub fn Feed.crash(edit self) {
 
   @edits.truncate(@saved_count)
   @through = @saved_through
-  @winners.clear()
-  for change in @edits { keep_if_winner(edit @winners, change) }
+  @unsaved_winners = Map()
 }

@@ -14,7 +14,7 @@ test "repeated, overlapping and late batches add each edit once" {
   feed.add(batch(1, [2, 7], 9))
   feed.add(batch(0, [1, 2], 5))
   expect feed.times() == [1, 2, 7] and feed.through == 9
-  expect feed.winners.get("quartz") == edit_at(7)
+  expect feed.winner("quartz") == edit_at(7)
 }
 
 test "a batch that leaves a gap brings neither edits nor freshness" {
@@ -37,5 +37,5 @@ test "a crash takes the edits, the note and the freshness back to the last save"
   feed.add(batch(1, [3], 4))
   feed.crash()
   expect feed.times() == [1] and feed.through == 2
-  expect feed.winners.get("quartz") == edit_at(1)
+  expect feed.winner("quartz") == edit_at(1)
 }

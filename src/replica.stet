@@ -77,14 +77,14 @@ pub fn Replica.as_of(self) -> Millis? {
 // Returns the winning edit among those that this replica holds.
 fn Replica.note(self, sample: Str) -> Edit? {
   claim every feed in @feeds {
-    if feed.winners.get(sample) is some(winner) { result is some(note) and not winner.beats(note) }
+    if feed.winner(sample) is some(winner) { result is some(note) and not winner.beats(note) }
   }
 
   claim if result is some(note) { note.sample == sample and @holds(note) }
 
   var note: Edit? = none
   for feed in @feeds {
-    winner = feed.winners.get(sample) else continue
+    winner = feed.winner(sample) else continue
     if note is some(best) and not winner.beats(best) { continue }
     note = winner
   }
