@@ -6,10 +6,19 @@
   end. A wish that names no delay gets the scenario's `patience`, which is 10s unless it's set.
 - **Whose clock says how old notes are?** Each node has its own. Readers are told how far apart two
   clocks may be (`skew`, 0 unless it's set), and add that to every age. Clocks never run backward.
+  A writer's clock that's further ahead than that can give a negative age, which meets any limit.
+  A client could instead take that as a sign of a bad clock, and call the age unknown.
 - **Is "there's no note on that sample" an answer?** It's taken to be one, and is labeled like any
-  other. So a replica that has heard nothing yet can meet "any notes at all" with it.
+  other. So a replica that has heard nothing yet can meet "any notes at all" with it. So can one
+  that lost the note in a crash, though the reader has seen it and a neighbor still has it. A client
+  could instead try the others before it settles for no note of unknown age.
 - **What if two sites edit one note?** An edit replaces the whole note, and one of the two wins
-  everywhere. Texts aren't merged.
+  everywhere. Texts aren't merged, and nobody is told of the edit that lost. If a clock is ahead,
+  the loser can be the later edit: even a correction, if its site had just lost the note that it
+  corrects in a crash. Both texts could instead be kept and shown.
+- **Should a client risk a short wish for a longer one above it?** With `under 1m within 5s, any
+  within 100ms`, it may let the 100ms pass while it waits for a fresh replica, and then fail. It
+  could instead ask every replica halfway through each wish, at the cost of more messages.
 
 ## Rules that must always hold
 
@@ -34,7 +43,8 @@
 - A writer that's down or cut off makes every replica age, even if it has edited nothing.
 - A replica that has never heard from some writer has an unknown age, and can only meet `any`.
 - Of two edits to a note, the later by its writer's clock wins, and a tie goes to the writer that
-  was declared later. But an edit always beats the note that its own site was showing.
+  was declared later. But an edit always beats the note that its own site was showing, and if
+  that note's time wasn't earlier, the edit counts as made 1ms after it.
 - An edit is made at its own site, with no message. If that replica is down, it's refused and isn't
   tried again. Runs of spaces in its text become one space.
 - Only replicas crash. A site's readers and links keep working while its replica is down.

@@ -29,7 +29,8 @@ that were really made, and says in brackets if it lacked one.
 
 The exit code is 0 if every label was true, even if some reads failed. It's 1 if the audit found a
 false label, which takes clocks that differ by more than `skew`, and 2 for a bad scenario or option.
-A label is false if its wish wasn't met, or if an edit older than its printed age was missing.
+A label is false if its wish wasn't met, or if an edit older than its printed age was missing. An
+edit that lost to another edit of the same note doesn't count as missing.
 
 ## Writing a scenario
 
@@ -79,7 +80,7 @@ A WISH is `under TIME` or `any`, which may be followed by `within TIME`. An ACTI
 | `jitter` | 20% | How much longer than its link's delay a message may take |
 
 The time that a run takes grows with the time that it simulates. A day at twelve sites, with 200,000
-reads, takes about eight seconds.
+reads, takes a few seconds.
 
 ## What's proved
 
@@ -96,6 +97,10 @@ A reader's client (src/reader.stet, src/search.stet and src/reads.stet):
 - Starting a read, a reply to it and its due timer each either end it or set a timer. That's no
   later than its longest wish allows, and before the answer in hand would lose its label. A reply or
   a timer for a read that has ended does nothing to it.
+- A reply that comes just on a wish's deadline never gives up on that wish. That's left to a timer,
+  so that other replies in the same millisecond count.
+- With no answer in hand, a read waits into the second half of its longest wish only once it has noted
+  a request to every replica, and then never past the time when one is due another try.
 
 A replica (src/replica.stet and src/feeds.stet):
 
@@ -129,7 +134,10 @@ repeated, and that clocks never run backward:
   and that all sites agree once the trouble is over. src/simulation.tests checks these on generated
   scripts of losses, crashes, slow links and wrong clocks. It judges each read by the replies that
   reached it and the edits that were really made.
-- That a client asks anyone at all, and whom: the estimates, the choice and the falling back.
+- That a client sends the requests that it notes, and whom it asks first: the estimates, the order
+  and the pauses. So it's only tested that a read can't fail if a replica can meet its longest wish
+  in half of the time.
+- That crashes don't get slower as edits pile up.
 - That the same scenario and seed give the same run.
 - The scenario's syntax, the network, the audit and what's printed.
 
