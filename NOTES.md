@@ -2,20 +2,12 @@
 
 ## Open questions about the spec
 
-- **How long does "any notes at all" wait?** The spec gives that wish no delay, but a read has to
-  end. A wish that names no delay gets the scenario's `patience`, which is 10s unless it's set.
-- **Whose clock says how old notes are?** Each node has its own. Readers are told how far apart two
-  clocks may be (`skew`, 0 unless it's set), and add that to every age. Clocks never run backward.
-  A writer's clock that's further ahead than that can give a negative age, which meets any limit.
-  A client could instead take that as a sign of a bad clock, and call the age unknown.
+- **Is a negative age an age?** A writer's clock that's ahead by more than `skew` can give one, which
+  meets any limit. A client could instead call the age unknown.
 - **Is "there's no note on that sample" an answer?** It's taken to be one, and is labeled like any
   other. So a replica that has heard nothing yet can meet "any notes at all" with it. So can one
   that lost the note in a crash, though the reader has seen it and a neighbor still has it. A client
   could instead try the others before it settles for no note of unknown age.
-- **What if two sites edit one note?** An edit replaces the whole note, and one of the two wins
-  everywhere. Texts aren't merged, and nobody is told of the edit that lost. If a clock is ahead,
-  the loser can be the later edit: even a correction, if its site had just lost the note that it
-  corrects in a crash. Both texts could instead be kept and shown.
 - **Should a client risk a short wish for a longer one above it?** With `under 1m within 5s, any
   within 100ms`, it may let the 100ms pass while it waits for a fresh replica, and then fail. It
   could instead ask every replica halfway through each wish, at the cost of more messages.
@@ -38,6 +30,8 @@
 ## Other rules that a user would notice
 
 - "Under" leaves out the limit itself, and "within" includes it.
+- Each node has its own clock, which never runs backward. Readers are told `skew`, and add it to
+  every age.
 - Age and delay are measured when the answer is handed over, so they include any time that it was
   held while the client tried for a better one.
 - A writer that's down or cut off makes every replica age, even if it has edited nothing.
@@ -52,7 +46,8 @@
 - A client asks the replica that it expects to meet the highest wish, then the one with the fewest
   missed replies, and then the quickest. After two misses in a row, a replica is a last resort.
 - With an answer in hand, a client only asks replicas that it hasn't asked and expects to do better.
-  With none, it keeps trying them all, with growing pauses, until its longest wish runs out.
+  With none, it keeps trying them all, with growing pauses, until its longest wish runs out. So a
+  replica that returns late in the wait may be missed.
 - Once half of its longest wish has gone, a client no longer waits for one replica before it asks
   the next. So with nothing in hand, it has asked them all by then.
 - In one read, a replica isn't asked again until its last request is overdue and at least 100ms

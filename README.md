@@ -32,6 +32,11 @@ false label, which takes clocks that differ by more than `skew`, and 2 for a bad
 A label is false if its wish wasn't met, or if an edit older than its printed age was missing. An
 edit that lost to another edit of the same note doesn't count as missing.
 
+## Limits
+
+- Of two edits to a note, one wins whole, and nobody is told of the other. The writers' clocks decide
+  which, so a clock that's ahead, even within `skew`, can make the earlier edit win.
+
 ## Writing a scenario
 
 Name a file, or `-` for standard input:
@@ -60,7 +65,8 @@ TIME is written as `500ms`, `1.5s` or `2m30s`, and a PERCENT as `5%`.
 | `at TIME ACTION` | Something happens once |
 | `every TIME from TIME to TIME ACTION` | It happens repeatedly |
 
-A WISH is `under TIME` or `any`, which may be followed by `within TIME`. An ACTION is one of:
+A WISH is `under TIME` or `any`, which may be followed by `within TIME`. Without that, it waits for
+`patience`. An ACTION is one of:
 
     edit SITE SAMPLE TEXT
     read READER SAMPLE
