@@ -146,3 +146,104 @@ test "a scenario that can't be used is refused before anything runs" with scenar
       == refusal("line 3: no site above this line is called moon")
   })
 }
+
+fn expect_timeline(scenario: Str, printed: Str) {
+  with_tool(() => {
+    expect run_command("-", input: scenario) == CommandResult { stdout: "{printed}\n" }
+  })
+}
+
+test "a replica that has forgotten everything sends the reader to another" with scenarios {
+  scenario = """
+    writer lab
+    mirror home
+    link lab home 100ms
+    set jitter 0%
+    reader ana at home wants any
+    at 1s edit lab quartz do not thaw
+    at 15s read ana quartz
+    at 16s crash home for 1s
+    at 17s read ana quartz
+    """
+  expect_timeline(scenario, """
+    00:01.000  lab        saves quartz: "do not thaw"
+    00:15.000  ana #1     reads quartz
+    00:15.000  ana #1       asks home, expecting wish 1 (age 415ms, delay 2ms)
+    00:15.002  ana #1     MET wish 1, any notes within 10s, from home (age 415ms, delay 2ms): "do not thaw"
+    00:16.000  home       crashes for 1s
+    00:17.000  home       restarts from its last save
+    00:17.000  ana #2     reads quartz
+    00:17.000  ana #2       asks home, expecting wish 1 (age 415ms, delay 2ms)
+    00:17.002  ana #2       is disappointed by home: no wish (age unknown, delay 2ms)
+    00:17.002  ana #2       asks lab, expecting wish 1 (age 100ms, delay 200ms)
+    00:17.202  ana #2     MET wish 1, any notes within 10s, from lab (age 100ms, delay 202ms): "do not thaw"
+
+    reader  promise met              reads  slowest
+    ana     1. any notes within 10s      2    202ms
+    ana     none: the read failed        0        -
+
+    network: 0 of 29 messages lost
+    audit: 0 of 2 labels false
+    """)
+}
+
+test "no note is an answer only if its age is known" with scenarios {
+  scenario = """
+    writer lab
+    mirror home
+    reader ana at home wants any within 500ms
+    reader bo at lab wants any within 500ms
+    at 1s edit lab quartz do not thaw
+    at 2s read ana quartz
+    at 3s read bo mica
+    """
+  expect_timeline(scenario, """
+    00:01.000  lab        saves quartz: "do not thaw"
+    00:02.000  ana #1     reads quartz
+    00:02.000  ana #1       asks home, expecting wish 1 (age unknown, delay 2ms)
+    00:02.002  ana #1       is disappointed by home: no wish (age unknown, delay 2ms)
+    00:02.500  ana #1     FAILED after 500ms: the freshest reply met no wish (age unknown)
+    00:03.000  bo #1      reads mica
+    00:03.000  bo #1        asks lab, expecting wish 1 (age 1ms, delay 2ms)
+    00:03.002  bo #1      MET wish 1, any notes within 500ms, from lab (age 1ms, delay 2ms): no note
+
+    reader  promise met                reads  slowest
+    ana     1. any notes within 500ms      0        -
+    ana     none: the read failed          1    500ms
+    bo      1. any notes within 500ms      1      2ms
+    bo      none: the read failed          0        -
+
+    network: 0 of 8 messages lost
+    audit: 0 of 1 labels false
+    """)
+}
+
+test "a note of unknown age replaces a reply that had neither" with scenarios {
+  scenario = """
+    writer lab
+    writer osaka
+    mirror home
+    link lab home 100ms
+    set jitter 0%
+    set sync 24h
+    reader ana at home wants under 1m within 500ms, any
+    at 1s edit lab quartz do not thaw
+    at 2s read ana quartz
+    """
+  expect_timeline(scenario, """
+    00:01.000  lab        saves quartz: "do not thaw"
+    00:02.000  ana #1     reads quartz
+    00:02.000  ana #1       asks home, expecting wish 2 (age unknown, delay 2ms)
+    00:02.002  ana #1       is disappointed by home: no wish (age unknown, delay 2ms)
+    00:02.002  ana #1       asks lab, expecting wish 2 (age unknown, delay 200ms)
+    00:02.202  ana #1     MET wish 2, any notes within 10s, from lab (age unknown, delay 202ms): "do not thaw"
+
+    reader  promise met                         reads  slowest
+    ana     1. notes under 1m old within 500ms      0        -
+    ana     2. any notes within 10s                 1    202ms
+    ana     none: the read failed                   0        -
+
+    network: 0 of 8 messages lost
+    audit: 0 of 1 labels false
+    """)
+}
