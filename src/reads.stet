@@ -78,6 +78,11 @@ pub fn Read.receive(edit self, reply: Reply) {
     }
   }
 
+  // A note only gives way to another note, or to a reply of known age.
+  claim if reply.answer.note is not none or (old @freshest)?.answer.note is not none {
+    @freshest is some(kept) and (kept.answer.note is not none or kept.answer.as_of is not none)
+  }
+
   if @freshest is some(kept) and not is_fresher(reply.answer, kept.answer) { return }
   @freshest = reply
 }
@@ -153,7 +158,8 @@ pub spec fn Read.may_wait(self, now: Int, until: Int) -> Bool {
     }
 }
 
-// Whether `outcome` is the truth about this read at `now`.
+// Whether `outcome` is the truth about this read at `now`. "No note" is only true as of some time,
+// so it needs an age.
 pub spec fn Read.is_told_truly(self, outcome: Outcome, now: Int) -> Bool {
   match outcome {
     :met(delivery) => @is_highest_met(delivery.rank, now)
@@ -161,6 +167,7 @@ pub spec fn Read.is_told_truly(self, outcome: Outcome, now: Int) -> Bool {
       and delivery.note == reply.answer.note
       and delivery.source == reply.source
       and @is_evidence_for(reply.answer, delivery.evidence, now)
+      and (delivery.note is not none or delivery.evidence.age is not none)
     :failed(delay, _) => delay == now - @started_at
       and every wish in @wishes { not @can_meet(wish, now) }
   }

@@ -494,6 +494,7 @@ fn check_read(plan: Scenario, watched: Watched, began: Entry) {
   if ending is :met(_, delivery, finding) {
     expect finding.is_kept and delivery.evidence.delay == delay
     expect delivery.rank == highest_met(ranked, delivery.evidence.age, delay)
+    expect delivery.note is not none or delivery.evidence.age is not none
     if delivery.note is some(note) {
       expect note.sample == sample
         and entries.any(entry => entry.what is :edited(_, made) and made == note)
