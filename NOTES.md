@@ -4,10 +4,6 @@
 
 - **Is a negative age an age?** A writer's clock that's ahead by more than `skew` can give one, which
   meets any limit. A client could instead call the age unknown.
-- **Is "there's no note on that sample" an answer?** It's taken to be one, and is labeled like any
-  other. So a replica that has heard nothing yet can meet "any notes at all" with it. So can one
-  that lost the note in a crash, though the reader has seen it and a neighbor still has it. A client
-  could instead try the others before it settles for no note of unknown age.
 - **Should a client risk a short wish for a longer one above it?** With `under 1m within 5s, any
   within 100ms`, it may let the 100ms pass while it waits for a fresh replica, and then fail. It
   could instead ask every replica halfway through each wish, at the cost of more messages.
@@ -26,6 +22,7 @@
 5. An edit that was saved is never lost, whatever crashes, and once the network works again every
    replica shows the same notes.
 6. The same scenario and seed always print the same run.
+7. I'm never handed "no note" with an unknown age. Such a reply is no evidence for any wish.
 
 ## Other rules that a user would notice
 
@@ -36,6 +33,9 @@
   held while the client tried for a better one.
 - A writer that's down or cut off makes every replica age, even if it has edited nothing.
 - A replica that has never heard from some writer has an unknown age, and can only meet `any`.
+  It's expected to, but does so only if it has the note. "No note" with a known age is an answer.
+- Of two replies, the fresher is kept, and any known age beats an unknown one. Of two of unknown age,
+  one with a note beats one without. Otherwise the first is kept.
 - Of two edits to a note, the later by its writer's clock wins, and a tie goes to the writer that
   was declared later. But an edit always beats the note that its own site was showing, and if
   that note's time wasn't earlier, the edit counts as made 1ms after it.

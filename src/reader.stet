@@ -129,7 +129,7 @@ pub fn Reader.receive(edit self, request: Request, reply: Reply, now: Millis) ->
 
   var actions = List<Action>()
   evidence = pending.asked.evidence(reply.answer, now)
-  rank = wishes.label(@wishes, evidence)
+  rank = pending.asked.label_for(reply.answer, now)
   if (rank else @wishes.size) > (hope else @wishes.size - 1) {
     actions.push(:note_disappointment(reply.source, evidence, rank))
   }

@@ -41,7 +41,8 @@ pub fn Read.evidence(self, answer: Answer, now: Millis) -> Evidence {
 // Whether `answer` would meet `wish` if it were handed over at `now`.
 pub spec fn Read.would_meet(self, answer: Answer, wish: Wish, now: Int) -> Bool {
   is_fresh_enough = match (wish.under, answer.as_of) {
-    (none, _) => true
+    (none, some(_)) => true
+    (none, none) => answer.note is not none
     (some(_), none) => false
     (some(limit), some(as_of)) => now - as_of + @skew < limit
   }
@@ -53,11 +54,13 @@ pub spec fn Read.can_meet(self, wish: Wish, now: Int) -> Bool {
   @freshest is some(reply) and @would_meet(reply.answer, wish, now)
 }
 
-// This read once `reply` has reached it. Of two replies that are equally fresh, the first is kept.
+// This read once `reply` has reached it. Of two replies that are equally fresh, the first is kept,
+// unless their age is unknown and only the second has a note.
 pub spec fn Read.with_reply(self, reply: Reply) -> Read {
   is_freshest = match (@freshest, reply.answer.as_of) {
     (none, _) => true
-    (some(_), none) => false
+    (some(kept), none) =>
+      kept.answer.as_of is none and kept.answer.note is none and reply.answer.note is not none
     (some(kept), some(as_of)) => not (kept.answer.as_of is some(time) and time >= as_of)
   }
 
@@ -83,11 +86,15 @@ pub fn Read.receive(edit self, reply: Reply) {
     @freshest is some(kept) and (kept.answer.note is not none or kept.answer.as_of is not none)
   }
 
-  if @freshest is some(kept) and not is_fresher(reply.answer, kept.answer) { return }
+  if @freshest is some(kept) and not is_better(reply.answer, kept.answer) { return }
   @freshest = reply
 }
 
-fn is_fresher(answer: Answer, other: Answer) -> Bool {
+// With no note and no age, the replica may just not have heard of the note.
+fn says_nothing(answer: Answer) -> Bool { answer.note is none and answer.as_of is none }
+
+fn is_better(answer: Answer, other: Answer) -> Bool {
+  if says_nothing(other) { return not says_nothing(answer) }
   as_of = answer.as_of else return false
   other_as_of = other.as_of else return true
   as_of > other_as_of
@@ -99,7 +106,12 @@ pub fn Read.label(self, now: Millis) -> Rank? {
   claim if result is some(rank) { @is_highest_met(rank, now) }
 
   reply = try @freshest
-  wishes.label(@wishes, @evidence(reply.answer, now))
+  @label_for(reply.answer, now)
+}
+
+pub fn Read.label_for(self, answer: Answer, now: Millis) -> Rank? {
+  if says_nothing(answer) { return none }
+  wishes.label(@wishes, @evidence(answer, now))
 }
 
 pub spec fn Read.is_highest_met(self, rank: Int, now: Int) -> Bool {

@@ -4,11 +4,13 @@ const ranked: List<Wish> = [
   Wish { under: none, within: 200 },
 ]
 
+const mounted = Edit { sample: "quartz", text: "mounted", writer: 0, made_at: 0, version: 0 }
+
 // Returns a read that began at 100 seconds, and has had a reply with each of these times.
-fn read_with(times: [Millis?], skew: Millis = 0) -> Read {
+fn read_with(times: [Millis?], skew: Millis = 0, note: Edit? = none) -> Read {
   var asked = Read.new(ranked, skew, 100_000)
   for source, as_of in times {
-    asked.receive(Reply { source, answer: Answer { note: none, as_of } })
+    asked.receive(Reply { source, answer: Answer { note, as_of } })
   }
 
   asked
@@ -40,7 +42,28 @@ test "a read fails if no reply came, or if none meets a wish" {
 
 test "a read ends before the answer in hand would lapse" {
   expect read_with([]).cutoff(100_010) == 100_500
-  expect read_with([99_900]).cutoff(100_010) == 100_010  // Nothing could be better.
-  expect read_with([none]).cutoff(100_010) == 100_200    // It would be too late.
-  expect read_with([40_100]).cutoff(100_010) == 100_099  // It would be too old.
+  expect read_with([99_900]).cutoff(100_010) == 100_010               // Nothing could be better.
+  expect read_with([none], note: mounted).cutoff(100_010) == 100_200  // It would be too late.
+  expect read_with([40_100]).cutoff(100_010) == 100_099               // It would be too old.
+}
+
+test "no note meets a wish only if its age is known" {
+  expect read_with([none]).label(100_010) is none and read_with([none]).cutoff(100_010) == 100_500
+  expect read_with([0]).label(100_010) == 2
+}
+
+// Returns which of two replies is kept. Each is given as its note and its time.
+fn kept(first: (Edit?, Millis?), second: (Edit?, Millis?)) -> Source? {
+  var asked = read_with([first.1], note: first.0)
+  asked.receive(Reply { source: 1, answer: Answer { note: second.0, as_of: second.1 } })
+  asked.freshest?.source
+}
+
+test kept {
+  (none, none), (mounted, none)    => 1
+  (mounted, none), (none, none)    => 0
+  (mounted, none), (mounted, none) => 0
+  (mounted, none), (none, 0)       => 1
+  (none, 0), (mounted, none)       => 0
+  (none, 0), (mounted, 0)          => 0
 }

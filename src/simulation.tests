@@ -72,8 +72,8 @@ const crash_while_cut_off = """
   """
 
 test "a crash forgets the news that wasn't saved, and how fresh it was" {
-  // The reader holds the empty answer until the lab's reply is overdue.
-  expect endings_after("set save 1000h\n{crash_while_cut_off}") == "1 home 360 nothing"
+  // Either the note or its age would have been enough for `any`.
+  expect endings_after("set save 1000h\n{crash_while_cut_off}") == "failed 2000"
 }
 
 test "the news that the timer saved outlasts a crash, and then a second one" {
@@ -448,6 +448,7 @@ fn check_replies(plan: Scenario, arrivals: [Arrival], began: Entry, ended: Entry
 
   // The label is as high as any reply could have had when it came, or at any time since.
   for arrival in arrivals {
+    if arrival.reply.answer.note is none and arrival.age(plan, id, arrival.at) is none { continue }
     for time in [arrival.at, ended.at] {
       if highest_met(person.wishes, arrival.age(plan, id, time), time - began.at) is some(rank) {
         expect label is some(given) and given <= rank

@@ -1,7 +1,7 @@
 00:00.000  lab        saves quartz: "mounted"
 00:00.000  ana #1     reads opal
 00:00.000  ana #1       asks home, which it hasn't heard from yet
-00:00.002  ana #1       is disappointed by home: wish 2 (age unknown, delay 2ms)
+00:00.002  ana #1       is disappointed by home: no wish (age unknown, delay 2ms)
 00:00.002  ana #1       asks lab, which it hasn't heard from yet
 00:00.202  ana #1     MET wish 1, notes under 1s old within 500ms, from lab (age 100ms, delay 202ms): no note
 00:01.000  ana #2     reads quartz
