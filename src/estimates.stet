@@ -1,6 +1,6 @@
 // What a reader has learned about one replica. Estimates choose whom to ask, and never set a label.
 import ./millis { Millis }
-import ./wishes { Evidence }
+import ./wishes { Age, Evidence }
 
 const first_timeout = 250      // for a replica that has never answered
 const timeout_margin = 10      // Keeps a very steady replica from being late over one millisecond.
@@ -15,7 +15,7 @@ pub type Estimate {
 type Measured {
   delay: Millis,
   spread: Millis,  // how far a response time tends to be from `delay`
-  age: Millis?,
+  age: Age?,
   asked_at: Millis,  // of the reply that `age` came from
 }
 
@@ -38,7 +38,7 @@ pub fn Estimate.timeout(self) -> Millis {
 
 // Response times are averaged, as TCP does. Lag isn't: it grows steadily while a replica is cut
 // off and falls at once when it catches up, so the latest reading is the best guide.
-pub fn Estimate.note_reply(edit self, asked_at: Millis, now: Millis, age: Millis?) {
+pub fn Estimate.note_reply(edit self, asked_at: Millis, now: Millis, age: Age?) {
   @misses = 0
   @is_probe_unanswered = false
   delay = now - asked_at

@@ -470,13 +470,16 @@ fn check_replies(plan: Scenario, arrivals: [Arrival], began: Entry, ended: Entry
   }
 }
 
-// Returns the age that reader `id` has to assume for this reply, at the true time `now`.
+// Returns the age that reader `id` has to assume for this reply, at the true time `now`. It's
+// unknown if it was below zero when the reply came.
 fn Arrival.age(self, plan: Scenario, id: ReaderId, now: Millis) -> Millis? {
-  now + plan.readers[id].clock_offset + plan.settings.skew - try @reply.answer.as_of
+  on_arrival = @at + plan.readers[id].clock_offset + plan.settings.skew - try @reply.answer.as_of
+  if on_arrival < 0 { none } else { on_arrival + now - @at }
 }
 
-// Checks one read against the spec's words.
-fn check_read(plan: Scenario, watched: Watched, began: Entry) {
+// Checks one read against the spec's words. With clocks that differ by more than the skew, a label
+// still has to follow from its evidence, but the notes may be older than it says.
+fn check_read(plan: Scenario, watched: Watched, began: Entry, is_within_skew: Bool = true) {
   :reading(id, read_id, :began(sample)) = began.what else return
   entries = watched.entries
   ranked = plan.readers[id].wishes
@@ -493,7 +496,8 @@ fn check_read(plan: Scenario, watched: Watched, began: Entry) {
   delay = ended_at - began.at
   longest = ranked.map(wish => wish.within).max() else 0
   if ending is :met(_, delivery, finding) {
-    expect finding.is_kept and delivery.evidence.delay == delay
+    expect delivery.evidence.delay == delay
+    if is_within_skew { expect finding.is_kept }
     expect delivery.rank == highest_met(ranked, delivery.evidence.age, delay)
     expect delivery.note is not none or delivery.evidence.age is not none
     if delivery.note is some(note) {
@@ -501,13 +505,15 @@ fn check_read(plan: Scenario, watched: Watched, began: Entry) {
         and entries.any(entry => entry.what is :edited(_, made) and made == note)
     }
 
-    if ranked[delivery.rank].under is some(limit)
+    if is_within_skew
+        and ranked[delivery.rank].under is some(limit)
         and winner_at(entries, sample, ended_at - limit) is some(due) {
       expect delivery.note is some(note)
         and (note.version, note.writer) >= (due.version, due.writer)
     }
 
-    if delivery.evidence.age is some(age)
+    if is_within_skew
+        and delivery.evidence.age is some(age)
         and winner_at(entries, sample, ended_at - age - 1) is some(due) {
       expect delivery.note is some(note)
         and (note.version, note.writer) >= (due.version, due.writer)
@@ -602,4 +608,41 @@ test "every promise is kept when replies take seconds, and a reader has no repli
 
   watched = watch(plan, seed)
   for entry in watched.entries { check_read(plan, watched, entry) }
+}
+
+fn shown_age(step: ReadStep) -> Millis? {
+  match step {
+    :asked(_, choice) => if choice.forecast is :expected(evidence) { evidence.age } else { none }
+    :disappointed(_, evidence, _) => evidence.age
+    :met(_, delivery, _) => delivery.evidence.age
+    :failed(_, closest) => closest?.age
+    :began(_) | :overdue(_) => none
+  }
+}
+
+test "however wrong the clocks are, labels follow from the evidence and no age is negative" (
+  drawn: DrawnWishes,
+  offsets: [Offset; 8],
+  script: DrawnScript,
+  stretch: Stretch,
+  seed: u64,
+) {
+  var plan = ring(drawn, offsets)
+  for edit site in plan.sites { site.clock_offset *= stretch }
+  for edit person in plan.readers { person.clock_offset *= stretch }
+
+  end = add_script(edit plan, script) + 20_000
+  for id in 0..4 {
+    plan.script.push(Cue {
+      at: 0,
+      repeat: Repeat { period: 3100, last: end },
+      deed: :look_up(id, "quartz"),
+    })
+  }
+
+  watched = watch(plan, seed)
+  for entry in watched.entries {
+    check_read(plan, watched, entry, is_within_skew: false)
+    if entry.what is :reading(_, _, step) and shown_age(step) is some(age) { expect age >= 0 }
+  }
 }

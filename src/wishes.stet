@@ -7,15 +7,18 @@ pub data Wish { under: Millis?, within: Millis }
 // A position in a list of wishes. The most wanted wish is at 0.
 pub type Rank = Size
 
+// Notes can't be fresher than the present.
+pub type Age = Millis where it >= 0
+
 // What a reader can show about an answer at the moment that it's handed over.
 pub data Evidence {
-  age: Millis?,   // No edit older than this is missing. It's none if nobody can say.
+  age: Age?,      // No edit older than this is missing. It's none if nobody can say.
   delay: Millis,  // The whole wait, including attempts that came to nothing.
 }
 
 // `as_of` was read from a writer's clock and `now` from the reader's, so the age allows for the two
 // being up to `skew` apart.
-pub fn oldest_possible_age(as_of: Millis?, now: Millis, skew: Millis) -> Millis? {
+pub fn oldest_possible_age(as_of: Millis?, now: Millis, skew: Millis) -> Age? {
   now - (try as_of) + skew
 }
 
