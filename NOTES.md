@@ -2,8 +2,6 @@
 
 ## Open questions about the spec
 
-- **Is a negative age an age?** A writer's clock that's ahead by more than `skew` can give one, which
-  meets any limit. A client could instead call the age unknown.
 - **Should a client risk a short wish for a longer one above it?** With `under 1m within 5s, any
   within 100ms`, it may let the 100ms pass while it waits for a fresh replica, and then fail. It
   could instead ask every replica halfway through each wish, at the cost of more messages.
@@ -23,6 +21,8 @@
    replica shows the same notes.
 6. The same scenario and seed always print the same run.
 7. I'm never handed "no note" with an unknown age. Such a reply is no evidence for any wish.
+8. No age that I'm shown is negative. If a reply's or a probe's age, with `skew` added, is below zero
+   when it reaches me, it's unknown, however long it's held. An age of exactly zero is known.
 
 ## Other rules that a user would notice
 

@@ -34,6 +34,9 @@ edit that lost to another edit of the same note doesn't count as missing.
 
 ## Limits
 
+- An age that's below zero on arrival, with `skew` added, gives a wrong clock away, and counts as
+  unknown. A wrong clock that leaves the age at zero or more can still give a false label, which the
+  audit reports.
 - Of two edits to a note, one wins whole, and nobody is told of the other. The writers' clocks decide
   which, so a clock that's ahead, even within `skew`, can make the earlier edit win.
 

@@ -48,7 +48,7 @@ test "a false label is pointed out, and makes the exit code 1" with scenarios {
   with_tool(() => {
     result = run_command("-", input: "{eventful}\nclock lab ahead 1s")
     expect result.exit_code == 1 and result.stdout.count("[audit: FALSE LABEL]") == 1
-    expect result.stdout.ends_with("audit: 1 of 3 labels false\n")
+    expect result.stdout.ends_with("audit: 1 of 2 labels false\n")
   })
 }
 

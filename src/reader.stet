@@ -91,11 +91,13 @@ pub fn Reader.start(edit self, sample: Str, now: Millis) -> (ReadId, List<Action
 }
 
 // A reply that comes after its read has ended still improves the estimates.
-pub fn Reader.receive(edit self, request: Request, reply: Reply, now: Millis) -> List<Action> {
+pub fn Reader.receive(edit self, request: Request, sent: Reply, now: Millis) -> List<Action> {
+  spec credible = sent.credible_part(now, old @skew)
+
   // Every reply to an open read is weighed, however long it took, and an ended read stays ended.
   claim match (old @pending).get(request.id) {
-    some(pending) => @has_advanced(request.id, pending.asked.with_reply(reply), result, now)
-      or @has_deferred(request.id, pending.asked.with_reply(reply), result, now)
+    some(pending) => @has_advanced(request.id, pending.asked.with_reply(credible), result, now)
+      or @has_deferred(request.id, pending.asked.with_reply(credible), result, now)
     none => result.is_empty() and not @pending.has(request.id)
   }
 
@@ -105,7 +107,7 @@ pub fn Reader.receive(edit self, request: Request, reply: Reply, now: Millis) ->
   claim if (old @pending).get(request.id) is some(pending)
       and result.last() is some(:finish(outcome)) {
     every rank, wish in @wishes {
-      if pending.asked.would_meet(reply.answer, wish, now) or pending.asked.can_meet(wish, now) {
+      if pending.asked.would_meet(credible.answer, wish, now) or pending.asked.can_meet(wish, now) {
         outcome is :met(delivery) and delivery.rank <= rank
       }
     }
@@ -122,6 +124,7 @@ pub fn Reader.receive(edit self, request: Request, reply: Reply, now: Millis) ->
     }
   }
 
+  reply = sent.credible_part(now, @skew)
   @receive_status(reply.source, request.asked_at, reply.answer.as_of, now)
   edit pending = @pending.get(request.id) else return []
   pending.asked.receive(reply)
@@ -172,7 +175,8 @@ pub fn Reader.receive_status(
 ) {
   claim identical(@pending, old @pending)
 
-  @known[source].note_reply(asked_at, now, wishes.oldest_possible_age(as_of, now, @skew))
+  age = wishes.oldest_possible_age(wishes.credible_time(as_of, now, @skew), now, @skew)
+  @known[source].note_reply(asked_at, now, age)
 }
 
 fn Reader.advance(edit self, id: ReadId, now: Millis) -> List<Action> {

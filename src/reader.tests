@@ -102,3 +102,13 @@ test "a forecast allows for the skew, and a reply that meets no wish is a disapp
   expect reader.answer(request_in(actions, 0), 0, 10, 14)[0]
     == :note_disappointment(0, Evidence { age: 1004, delay: 4 }, none)
 }
+
+test "a reply of impossible age and no note meets no wish, and doesn't shut out a true one" {
+  var reader = informed_reader()
+  first = request_in(reader.start("quartz", 100_000).1, 0)
+  actions = reader.answer(first, 0, 100_005, 100_004)
+  expect actions[0] == :note_disappointment(0, Evidence { age: none, delay: 4 }, none)
+  expect reader.answer(request_in(actions, 1), 1, 99_000, 100_204) is [:finish(:met(delivery))]
+    and delivery.source == 1
+    and delivery.evidence.age == 1204
+}

@@ -10,6 +10,15 @@ pub type Source = Size
 
 pub data Reply { source: Source, answer: Answer }
 
+// Returns as much of this reply as a reader can believe, when it arrives at `now`.
+pub fn Reply.credible_part(self, now: Millis, skew: Millis) -> Reply {
+  claim result.source == @source and result.answer.note == @answer.note
+  claim result.answer.as_of == wishes.credible_time(@answer.as_of, now, skew)
+
+  as_of = wishes.credible_time(@answer.as_of, now, skew)
+  Reply { ..self, answer: Answer { ..@answer, as_of } }
+}
+
 pub type Read {
   pub readonly wishes: List<Wish>,
   pub readonly skew: Millis,
@@ -220,22 +229,23 @@ pub proof fn no_old_edit_is_missing(
   change: Edit,
   made: Millis,
   asked: Read,
+  sent: Reply,
+  arrived_at: Millis,
+  delivery: Delivery,
   now: Millis,
 ) {
   require server.is_true_to(histories), writer < histories.size, histories[writer].has(change)
-  require asked.freshest is some(reply) and reply.answer == server.answer(change.sample)
+  require sent.answer == server.answer(change.sample)
+  require asked.freshest == sent.credible_part(arrived_at, asked.skew)
+  require asked.outcome(now) == :met(delivery)
   require change.made_at - made <= asked.skew
 
-  claim if asked.outcome(now) is :met(delivery)
-      and asked.wishes[delivery.rank].under is some(limit)
-      and now - made >= limit {
+  claim if asked.wishes[delivery.rank].under is some(limit) and now - made >= limit {
     delivery.note is some(note) and not change.beats(note)
   }
 
   // The same goes for the age that's printed, under any wish.
-  claim if asked.outcome(now) is :met(delivery)
-      and delivery.evidence.age is some(age)
-      and now - made > age {
+  claim if delivery.evidence.age is some(age) and now - made > age {
     delivery.note is some(note) and not change.beats(note)
   }
 }

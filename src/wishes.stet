@@ -16,8 +16,16 @@ pub data Evidence {
   delay: Millis,  // The whole wait, including attempts that came to nothing.
 }
 
+// Returns a replica's time as it reaches a reader, unless it would give an age below zero. That
+// takes a wrong clock, so the time is dropped for good: it would soon look fresh if it were kept.
+pub fn credible_time(as_of: Millis?, now: Millis, skew: Millis) -> Millis? {
+  claim result == if as_of is some(time) and now - time + skew >= 0 { as_of } else { none }
+
+  if (try as_of) > now + skew { none } else { as_of }
+}
+
 // `as_of` was read from a writer's clock and `now` from the reader's, so the age allows for the two
-// being up to `skew` apart.
+// being up to `skew` apart. Pass it through `credible_time` first.
 pub fn oldest_possible_age(as_of: Millis?, now: Millis, skew: Millis) -> Age? {
   now - (try as_of) + skew
 }

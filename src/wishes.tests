@@ -21,6 +21,12 @@ test "the reader's order decides, even if a later wish is stricter" {
 
 expect label([], Evidence { age: 0, delay: 0 }) is none
 
+test credible_time {
+  5250, 5000, 250 => 5250
+  5251, 5000, 250 => none
+  none, 5000, 250 => none
+}
+
 test oldest_possible_age {
   1000, 5000, 0   => 4000
   1000, 5000, 250 => 4250
