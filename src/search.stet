@@ -54,6 +54,23 @@ pub fn Search.close_overdue(edit self, now: Millis) -> List<Source> {
   overdue
 }
 
+// Whether a replica that has been measured, and not yet asked, should meet some wish if it's asked
+// at `time`.
+spec fn Search.has_stand_in(self, asked: Read, known: [Estimate], time: Int) -> Bool {
+  any source in 0..known.size {
+    not @attempts.has(source)
+      and known[source].forecast() is :expected(evidence)
+      and any wish in asked.wishes {
+        time + evidence.delay <= asked.started_at + wish.within
+          and if wish.under is some(limit) {
+            evidence.age is some(age) and age < limit
+          } else {
+            true
+          }
+      }
+  }
+}
+
 // Call this when the read starts, after each reply, and when the wait that it last returned is
 // over.
 pub fn Search.advance(edit self, asked: Read, known: [Estimate], now: Millis) -> Progress {
@@ -74,6 +91,13 @@ pub fn Search.advance(edit self, asked: Read, known: [Estimate], now: Millis) ->
     every source in 0..known.size {
       @attempts.get(source) is some(attempt) and until <= attempt.retry_at
     }
+  }
+
+  // Nor does it wait away its last stand-in, however short the wish that it could meet.
+  claim if result.next is :wait(until)
+      and asked.label(now) is none
+      and @has_stand_in(asked, known, now) {
+    @has_stand_in(asked, known, until)
   }
 
   cutoff = asked.cutoff(now)

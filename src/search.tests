@@ -208,3 +208,33 @@ test "a read doesn't fail if some replica can meet its longest wish in half of t
 
   expect not story(ranked, believed, actual).contains("failed")
 }
+
+type Replicas = List<Drawn> where 2 <= it.size <= 6
+data DrawnWish { is_picky: Bool, within: Length }
+type DrawnWishes = List<DrawnWish> where it.size <= 3
+
+// The reader's estimates are right, but for its first choice. It has never heard from the dead
+// ones.
+test "one silent first choice doesn't fail a read, if another replica can meet any of its wishes" (
+  replicas: Replicas,
+  drawn: DrawnWishes,
+  spare: u8,
+) {
+  believed = replicas.map(replica => replica.behavior())
+  var ranked = drawn.map(wish => Wish {
+    under: if wish.is_picky { 60_000 } else { none },
+    within: wish.within,
+  })
+
+  // The last wish leaves one replica little or no margin.
+  ranked.push(Wish { under: none, within: believed[0].delay + Int(spare) })
+  first_request = story(ranked, believed, believed).cut('@').0.to_int()
+  var actual = copy believed
+  actual[first_request else panic("every read asks somebody")] = dead
+
+  is_in_reach = actual.any(
+    replica => not replica.is_dead
+      and ranked.any(wish => wish.is_met_by(Evidence { age: replica.lag, delay: replica.delay }))
+  )
+  expect story(ranked, believed, actual).contains("failed") == not is_in_reach
+}
