@@ -2,9 +2,12 @@
 
 ## Open questions about the spec
 
-- **Should a client risk a short wish for a longer one above it?** With `under 1m within 5s, any
-  within 100ms`, it may let the 100ms pass while it waits for a fresh replica, and then fail. It
-  could instead ask every replica halfway through each wish, at the cost of more messages.
+- **Does a stand-in need a stand-in of its own?** A client mustn't wait away its last unasked
+  replica, and yet a read that already asks a stand-in in time keeps its timing. So the next is asked
+  at its last moment, if the first hasn't answered by then. If the first isn't expected by then, the
+  next is asked as it would be for a first choice, which can end the read sooner with a lower wish.
+- **Should a stand-in of unknown age be relied on?** It's expected to meet `any`, so a client may keep
+  it for last. If it then has no note, it can be too late for a slower replica that had one.
 
 ## Rules that must always hold
 
@@ -23,6 +26,8 @@
 7. I'm never handed "no note" with an unknown age. Such a reply is no evidence for any wish.
 8. No age that I'm shown is negative. If a reply's or a probe's age, with `skew` added, is below zero
    when it reaches me, it's unknown, however long it's held. An age of exactly zero is known.
+9. If my client's estimates of a stand-in are right, and it can meet one of my wishes, one silent
+   first choice doesn't make my read fail.
 
 ## Other rules that a user would notice
 
@@ -50,6 +55,9 @@
   replica that returns late in the wait may be missed.
 - Once half of its longest wish has gone, a client no longer waits for one replica before it asks
   the next. So with nothing in hand, it has asked them all by then.
+- A stand-in is a replica that the client has measured, hasn't asked and expects to meet a wish. With
+  nothing in hand, a client never waits for one replica until no stand-in is left. If its usual wait
+  would, it asks one in time for its safety margin, or at once if there's no room for that.
 - In one read, a replica isn't asked again until its last request is overdue and at least 100ms
   old, or for 1s after it has replied.
 - A cut, a slowdown or a loss affects the messages that are sent while it lasts. Slowdowns add up.

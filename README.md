@@ -37,6 +37,8 @@ edit that lost to another edit of the same note doesn't count as missing.
 - An age that's below zero on arrival, with `skew` added, gives a wrong clock away, and counts as
   unknown. A wrong clock that leaves the age at zero or more can still give a false label, which the
   audit reports.
+- A client asks a stand-in while it still expects one to meet a wish. That goes by estimates, so a
+  short wish can still be missed when they're wrong.
 - Of two edits to a note, one wins whole, and nobody is told of the other. The writers' clocks decide
   which, so a clock that's ahead, even within `skew`, can make the earlier edit win.
 

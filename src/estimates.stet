@@ -17,7 +17,7 @@ type Measured {
   spread: Millis,  // how far a response time tends to be from `delay`
   age: Age?,
   asked_at: Millis,  // of the reply that `age` came from
-}
+} where spread >= 0
 
 // What asking the replica would probably bring.
 pub type Forecast = expected(Evidence) | unknown | silent

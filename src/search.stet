@@ -3,7 +3,7 @@
 import ./estimates { Estimate, Forecast }
 import ./millis { Millis }
 import ./reads { Outcome, Read, Source }
-import ./wishes { Evidence, Rank }
+import ./wishes { Evidence, Rank, satisfies }
 
 // The least time between two requests to one replica, and the most that a long shot holds up
 // others.
@@ -23,6 +23,9 @@ type Attempt {
   fall_back_at: Millis,  // Until then, nobody else is asked in the first half of the read.
   due_at: Millis,        // After that, it's a miss, though a late reply is still used.
   retry_at: Millis,
+
+  // When the reply should come, if the read fell back to this replica after it had waited.
+  fallback_reply_at: Millis?,
 }
 
 // A replica to ask, and the highest wish that it's expected to meet.
@@ -61,12 +64,7 @@ spec fn Search.has_stand_in(self, asked: Read, known: [Estimate], time: Int) -> 
     not @attempts.has(source)
       and known[source].forecast() is :expected(evidence)
       and any wish in asked.wishes {
-        time + evidence.delay <= asked.started_at + wish.within
-          and if wish.under is some(limit) {
-            evidence.age is some(age) and age < limit
-          } else {
-            true
-          }
+        satisfies(evidence, wish) and time + evidence.delay <= asked.started_at + wish.within
       }
   }
 }
@@ -105,7 +103,9 @@ pub fn Search.advance(edit self, asked: Read, known: [Estimate], now: Millis) ->
 
   held = asked.label(now)
   var choices = List<Choice>()
-  while @choose(asked, known, now) is some(choice) {
+  loop {
+    @hurry(asked, known, now)
+    choice = @choose(asked, known, now) else break
     @note_request(choice, asked, known, now)
     choices.push(choice)
   }
@@ -123,6 +123,10 @@ fn Search.next_timer(self, now: Millis, latest: Millis) -> Millis {
   claim if now < latest { now < result <= latest }
   claim every _, attempt in @attempts {
     if now < attempt.retry_at { result <= attempt.retry_at }
+  }
+
+  claim every _, attempt in @attempts {
+    if now < attempt.fall_back_at { result <= attempt.fall_back_at }
   }
 
   var until = latest
@@ -164,6 +168,10 @@ fn Search.choose(self, asked: Read, known: [Estimate], now: Millis) -> Choice? {
     every source in 0..known.size {
       @attempts.get(source) is some(attempt) and now < attempt.retry_at
     }
+  }
+
+  claim if result is none and asked.label(now) is none and @has_stand_in(asked, known, now) {
+    now < asked.halfway() and any _, attempt in @attempts { now < attempt.fall_back_at }
   }
 
   held = asked.label(now)
@@ -215,6 +223,10 @@ fn Search.note_request(edit self, choice: Choice, asked: Read, known: [Estimate]
     fall_back_at: min(due_at, patience),
     due_at,
     retry_at: max(due_at, now + pause),
+    fallback_reply_at: match choice.forecast {
+      :expected(evidence) if now > asked.started_at => now + evidence.delay
+      else => none
+    },
   }
 }
 
@@ -237,4 +249,53 @@ fn Search.last_chance(
   }
 
   times.max()
+}
+
+// With nothing in hand, cuts short any wait that would outlast every stand-in.
+fn Search.hurry(edit self, asked: Read, known: [Estimate], now: Millis) {
+  claim if asked.label(now) is none and @has_stand_in(asked, known, now) {
+    every _, attempt in @attempts {
+      @has_stand_in(asked, known, min(attempt.fall_back_at, asked.halfway()))
+    }
+  }
+
+  if now >= asked.halfway() or asked.label(now) is not none { return }
+  leeway = @leeway(asked, known, now) else return
+  if asked.halfway() <= leeway.last_at { return }
+
+  for _, edit attempt in @attempts {
+    if attempt.fall_back_at <= leeway.last_at { continue }
+
+    // A read that has already fallen back in time is disturbed as late as possible.
+    is_in_time = attempt.fallback_reply_at is some(time) and time <= leeway.last_at
+    attempt.fall_back_at = if is_in_time { leeway.last_at } else { leeway.safe_at }
+  }
+}
+
+// The latest times to ask a stand-in, with its safety margin and without.
+type Leeway { safe_at: Millis, last_at: Millis }
+
+// Returns none if there's no stand-in. Only a replica that has been measured counts here, as the
+// benefit of the doubt is too little to stake a read on. If no margin is left, `safe_at` is `now`.
+fn Search.leeway(self, asked: Read, known: [Estimate], now: Millis) -> Leeway? {
+  claim match result {
+    some(leeway) => leeway.safe_at <= leeway.last_at and @has_stand_in(asked, known, leeway.last_at)
+    none => not @has_stand_in(asked, known, now)
+  }
+
+  var found: Leeway? = none
+  for source, estimate in known {
+    if @attempts.has(source) { continue }
+    :expected(evidence) = estimate.forecast() else continue
+    for wish in asked.wishes {
+      deadline = asked.started_at + wish.within
+      if not wish.is_met_by(evidence) or now + evidence.delay > deadline { continue }
+      found = Leeway {
+        safe_at: max(found?.safe_at else now, deadline - estimate.timeout()),
+        last_at: max(found?.last_at else now, deadline - evidence.delay),
+      }
+    }
+  }
+
+  found
 }

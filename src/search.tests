@@ -157,6 +157,51 @@ test "halfway through a read, waiting for one replica no longer holds up the oth
     == "2@0 0@150 1@150 wish 0 from 2@200"
 }
 
+fn fresh_or_any_within(within: Millis) -> List<Wish> {
+  [Wish { under: 60_000, within: 5000 }, Wish { under: none, within }]
+}
+
+// The near replica answers in 4ms, and its margin makes that 18ms.
+test "a stand-in is asked with its margin if there's room, and otherwise at once" {
+  believed = [near_but_stale, far]
+  actual = [near_but_stale, dead]
+  expect story(fresh_or_any_within(19), believed, actual) == "1@0 0@1 wish 1 from 0@19"
+  expect story(fresh_or_any_within(18), believed, actual) == "1@0 0@0 wish 1 from 0@18"
+  expect story(fresh_or_any_within(4), believed, actual) == "1@0 0@0 wish 1 from 0@4"
+  expect story(fresh_or_any_within(3), believed, believed) == "1@0 wish 0 from 1@200"
+}
+
+test "a stand-in with no margin isn't hurried, if its turn comes in time anyway" {
+  slower = Behavior { delay: 100, lag: 90_000 }
+
+  // The first choice is overdue after 18ms.
+  expect story(fresh_or_any_within(118), [near, slower], [dead, slower])
+    == "0@0 1@18 wish 1 from 1@118"
+  expect story(fresh_or_any_within(117), [near, slower], [dead, slower])
+    == "0@0 1@0 wish 1 from 1@100"
+
+  // The read is halfway through after 100ms.
+  quick = [Wish { under: 60_000, within: 200 }, Wish { under: none, within: 200 }]
+  expect story(quick, [far, slower], [dead, slower]) == "0@0 1@100 wish 1 from 1@200"
+}
+
+test "if a stand-in is silent too, the next is asked before it's too late" {
+  stale = near_but_stale
+  expect story(quick_fallback, [stale, stale, far], [dead, stale, dead])
+    == "2@0 0@282 1@296 wish 1 from 1@300"
+
+  // The far replica couldn't answer by then, so there's nothing to wait for.
+  expect story(fresh_or_any_within(30), [near, far, stale], [dead, dead, stale])
+    == "0@0 1@18 2@18 wish 1 from 2@30"
+}
+
+test "a replica that was never heard from is neither relied on as a stand-in nor hurried" {
+  expect story(fresh_or_any_within(100), [far, dead, near_but_stale], [dead, dead, near_but_stale])
+    == "0@0 1@82 2@82 wish 1 from 2@100"
+  expect story([Wish { under: none, within: 10 }], [near, dead], [near, near])
+    == "0@0 wish 0 from 0@4"
+}
+
 test "a long shot holds up the others only briefly" {
   stale = Behavior { delay: 200, lag: 90_000 }
   expect story([fresh], [stale, stale], [dead, far]) == "0@0 1@100 wish 0 from 1@300"
