@@ -129,6 +129,25 @@ test "a reader with a short wish still asks its own site, after one that's too f
   expect endings(text) == "0 home 52 mounted"
 }
 
+// Its own site has missed two probes, and answers the next one 2ms into the read.
+test "a stand-in that a probe finds during a read is asked in time" {
+  within = each(10, 100)
+  text = """
+    writer lab
+    writer home
+    link lab home 200ms
+    set jitter 0%
+    set sync 24h
+    reader ana at home wants under 1m within 5s, any within {within}ms
+    at 1s edit home quartz mounted
+    at 2s crash lab for 1s
+    at 5s crash home for 34s
+    at 35s cut lab home for 1m
+    at 40s read ana quartz
+    """
+  expect endings(text) == "1 home {within} mounted"
+}
+
 test "a crash or a cut is over at the instant that its time is up" {
   expect endings_after(
     "at 20s crash lab for 1s\nat 21s edit lab quartz dry\nat 40s read ana quartz"
