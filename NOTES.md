@@ -58,6 +58,7 @@
 - A stand-in is a replica that the client has measured, hasn't asked and expects to meet a wish. With
   nothing in hand, a client never waits for one replica until no stand-in is left. If its usual wait
   would, it asks one in time for its safety margin, or at once if there's no room for that.
+  A read looks at the estimates again on its own replies and timers, and on each reply to a probe.
 - In one read, a replica isn't asked again until its last request is overdue and at least 100ms
   old, or for 1s after it has replied.
 - A cut, a slowdown or a loss affects the messages that are sent while it lasts. Slowdowns add up.

@@ -36,6 +36,13 @@ pub type Reader {
 
 type Pending { sample: Text, asked: Read, search: Search, wake_at: Millis }
 
+// Whether this read still has a stand-in when its timer is due, if it has one and needs one now.
+spec fn Pending.keeps_a_stand_in(self, known: [Estimate], now: Int) -> Bool {
+  (any wish in @asked.wishes { @asked.can_meet(wish, now) })
+    or not @search.has_stand_in(@asked, known, now)
+    or @search.has_stand_in(@asked, known, @wake_at)
+}
+
 // Whether `actions` are a fair next step for the read `id`, which stands at `asked`. Its last
 // action either ends it truthfully, or sets a timer that it can safely wait for.
 spec fn Reader.has_advanced(self, id: ReadId, asked: Read, actions: [Action], now: Int) -> Bool {
@@ -51,6 +58,7 @@ spec fn Reader.has_advanced(self, id: ReadId, asked: Read, actions: [Action], no
       and pending.asked == asked
       and pending.wake_at == until
       and asked.may_wait(now, until)
+      and pending.keeps_a_stand_in(@known, now)
     else => false
   }
 }
@@ -177,6 +185,30 @@ pub fn Reader.receive_status(
 
   age = wishes.oldest_possible_age(wishes.credible_time(as_of, now, @skew), now, @skew)
   @known[source].note_reply(asked_at, now, age)
+}
+
+pub fn Reader.open_reads(self) -> List<ReadId> { @pending.keys() }
+
+// Call this for each open read after a probe's status. If, by the new estimates, the read's timer
+// would come too late for any stand-in, it gets one that's due at once.
+pub fn Reader.review_timer(edit self, id: ReadId, now: Millis) -> List<Action> {
+  claim (old @pending).get(id) is some(before)
+    and @pending.get(id) is some(pending)
+    and if result.is_empty() {
+      identical(pending, before) and pending.keeps_a_stand_in(@known, now)
+    } else {
+      identical(pending, Pending { ..before, wake_at: now }) and result == [:wake_at(now)]
+    }
+
+  claim @has_same_reads_as(old self, except: id)
+
+  edit pending = @pending.get(id) else panic("only a pending read is reviewed")
+  if not pending.search.would_wait_too_long(pending.asked, @known, now, pending.wake_at) {
+    return []
+  }
+
+  pending.wake_at = now
+  [:wake_at(now)]
 }
 
 fn Reader.advance(edit self, id: ReadId, now: Millis) -> List<Action> {

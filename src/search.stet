@@ -59,7 +59,7 @@ pub fn Search.close_overdue(edit self, now: Millis) -> List<Source> {
 
 // Whether a replica that has been measured, and not yet asked, should meet some wish if it's asked
 // at `time`.
-spec fn Search.has_stand_in(self, asked: Read, known: [Estimate], time: Int) -> Bool {
+pub spec fn Search.has_stand_in(self, asked: Read, known: [Estimate], time: Int) -> Bool {
   any source in 0..known.size {
     not @attempts.has(source)
       and known[source].forecast() is :expected(evidence)
@@ -249,6 +249,21 @@ fn Search.last_chance(
   }
 
   times.max()
+}
+
+// Whether a read that has a stand-in, and nothing in hand, would have none left at `until`.
+pub fn Search.would_wait_too_long(
+  self,
+  asked: Read,
+  known: [Estimate],
+  now: Millis,
+  until: Millis,
+) -> Bool {
+  claim if not result and asked.label(now) is none and @has_stand_in(asked, known, now) {
+    @has_stand_in(asked, known, until)
+  }
+
+  @leeway(asked, known, now) is some(leeway) and leeway.last_at < until and asked.label(now) is none
 }
 
 // With nothing in hand, cuts short any wait that would outlast every stand-in.

@@ -155,6 +155,9 @@ fn World.handle(edit self, event: Event) {
     :reach_replica(site, message) => if @is_up(site) { @serve(site, message) }
     :reach_reader(id, :status(source, asked_at, as_of)) => {
       @clients[id].reader.receive_status(source, asked_at, as_of, @reader_clock(id))
+      for read_id in @clients[id].reader.open_reads() {
+        @act(id, read_id, @clients[id].reader.review_timer(read_id, @reader_clock(id)))
+      }
     }
     :reach_reader(id, :answer(request, reply)) => {
       @act(id, request.id, @clients[id].reader.receive(request, reply, @reader_clock(id)))
