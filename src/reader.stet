@@ -187,10 +187,17 @@ pub fn Reader.receive_status(
   @known[source].note_reply(asked_at, now, age)
 }
 
-pub fn Reader.open_reads(self) -> List<ReadId> { @pending.keys() }
+// Returns the open reads that have yet to ask some replica.
+pub fn Reader.searching_reads(self) -> List<ReadId> {
+  @pending.filter_map((id, pending) => if pending.search.asked_count() < @known.size {
+    id
+  } else {
+    none
+  })
+}
 
-// Call this for each open read after a probe's status. If, by the new estimates, the read's timer
-// would come too late for any stand-in, it gets one that's due at once.
+// Call this for each of `searching_reads` after a probe's status. If, by the new estimates, the
+// read's timer would come too late for any stand-in, it gets one that's due at once.
 pub fn Reader.review_timer(edit self, id: ReadId, now: Millis) -> List<Action> {
   claim (old @pending).get(id) is some(before)
     and @pending.get(id) is some(pending)

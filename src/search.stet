@@ -36,6 +36,9 @@ pub data Progress { choices: List<Choice> = [], next: Next }
 
 pub fn Search.new() -> Search { Search {} }
 
+// Returns how many different replicas have been asked.
+pub fn Search.asked_count(self) -> Size { @attempts.size }
+
 // Stops waiting for a replica, and returns the wish that it was expected to meet.
 pub fn Search.note_reply(edit self, source: Source, now: Millis) -> Rank? {
   edit attempt = @attempts.get(source) else return none

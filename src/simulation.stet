@@ -155,7 +155,7 @@ fn World.handle(edit self, event: Event) {
     :reach_replica(site, message) => if @is_up(site) { @serve(site, message) }
     :reach_reader(id, :status(source, asked_at, as_of)) => {
       @clients[id].reader.receive_status(source, asked_at, as_of, @reader_clock(id))
-      for read_id in @clients[id].reader.open_reads() {
+      for read_id in @clients[id].reader.searching_reads() {
         @act(id, read_id, @clients[id].reader.review_timer(read_id, @reader_clock(id)))
       }
     }
