@@ -2,6 +2,9 @@
 
 ## Open questions about the spec
 
+- **Is a short fallback worth a lower label when nothing is wrong?** With `under 1m within 5s, any
+  within 10ms`, the stand-in is asked at once, and its answer has to be handed over at 10ms. So the
+  reader gets wish 2, though a healthy replica 400ms away would have met wish 1.
 - **Does a stand-in need a stand-in of its own?** A client mustn't wait away its last unasked
   replica, and yet a read that already asks a stand-in in time keeps its timing. So the next is asked
   at its last moment, if the first hasn't answered by then. If the first isn't expected by then, the

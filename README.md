@@ -101,7 +101,10 @@ that makes the calls.
 A reader's client (src/reader.stet, src/search.stet and src/reads.stet):
 
 - Every reply that's passed to an open read is weighed, however long it took, and the freshest is
-  kept. It changes no other read.
+  kept. Of two of unknown age, one with a note is kept over one without. It changes no other read.
+- A reply whose age is below zero on arrival is weighed as one of unknown age, however long it's
+  held. Any other keeps its age.
+- A reader is never handed "no note" with an unknown age. Such a reply meets no wish.
 - A label is the highest wish that the freshest reply's age and the whole wait satisfy. The note,
   age and delay that are handed over are that reply's. A read fails only if that reply meets no
   wish, or there's none, and then only once its longest wish has run out.
@@ -112,6 +115,8 @@ A reader's client (src/reader.stet, src/search.stet and src/reads.stet):
   so that other replies in the same millisecond count.
 - With no answer in hand, a read waits into the second half of its longest wish only once it has noted
   a request to every replica, and then never past the time when one is due another try.
+- With no answer in hand, if a replica that's measured and not yet asked is expected to meet a wish,
+  a read only sets a timer for when one still would be, by the same estimates.
 
 A replica (src/replica.stet and src/feeds.stet):
 
@@ -147,7 +152,9 @@ repeated, and that clocks never run backward:
   reached it and the edits that were really made.
 - That a client sends the requests that it notes, and whom it asks first: the estimates, the order
   and the pauses. So it's only tested that a read can't fail if a replica can meet its longest wish
-  in half of the time.
+  in half of the time, or because of one silent first choice when the other estimates are right.
+- That a probe's impossible age counts as unknown, and that a stand-in which a probe finds is passed
+  on to the reads that are waiting.
 - That crashes don't get slower as edits pile up.
 - That the same scenario and seed give the same run.
 - The scenario's syntax, the network, the audit and what's printed.
@@ -155,4 +162,5 @@ repeated, and that clocks never run backward:
 ## What's checked as it runs
 
 Every run audits each answer against the true time and edits: its wish's age and delay, and the age
-that's printed. Overflow and indexes are checked too, and would stop the program.
+that's printed. Every age that a client works out is checked not to be negative. That check would stop
+the program, as would those on overflow and indexes.
