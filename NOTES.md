@@ -2,15 +2,9 @@
 
 ## Open questions about the spec
 
-- **Is a short fallback worth a lower label when nothing is wrong?** With `under 1m within 5s, any
-  within 10ms`, the stand-in is asked at once, and its answer has to be handed over at 10ms. So the
-  reader gets wish 2, though a healthy replica 400ms away would have met wish 1.
-- **Does a stand-in need a stand-in of its own?** A client mustn't wait away its last unasked
-  replica, and yet a read that already asks a stand-in in time keeps its timing. So the next is asked
-  at its last moment, if the first hasn't answered by then. If the first isn't expected by then, the
-  next is asked as it would be for a first choice, which can end the read sooner with a lower wish.
-- **Should a stand-in of unknown age be relied on?** It's expected to meet `any`, so a client may keep
-  it for last. If it then has no note, it can be too late for a slower replica that had one.
+- **Should the hints for a bad line name `write` and `steady`?** A scenario that uses neither word has
+  to print what it did before, so the list of actions and the form of a wish leave them out. An action
+  or a wish that begins with one of them is shown its own form.
 
 ## Rules that must always hold
 
@@ -22,7 +16,8 @@
 3. If none of my wishes is met, I'm told that the read failed, and I get no notes. Every read ends
    once, no later than my longest wish allows.
 4. An answer that meets one of my wishes is never lost or downgraded while my client tries for a
-   better one.
+   better one, even by a fresher reply that's behind. My label is the highest wish that any reply to
+   my read meets, in whatever order they came.
 5. An edit that was saved is never lost, whatever crashes, and once the network works again every
    replica shows the same notes.
 6. The same scenario and seed always print the same run.
@@ -31,6 +26,9 @@
    when it reaches me, it's unknown, however long it's held. An age of exactly zero is known.
 9. If my client's estimates of a stand-in are right, and it can meet one of my wishes, one silent
    first choice doesn't make my read fail.
+10. A note that's labeled steady is the same as, or wins over, every note of that sample that I saved
+    or was handed before my read began, whatever is lost or crashes, and however wrong the clocks are.
+11. My write never loses to a note that I saved or was handed before it.
 
 ## Other rules that a user would notice
 
@@ -42,17 +40,29 @@
 - A writer that's down or cut off makes every replica age, even if it has edited nothing.
 - A replica that has never heard from some writer has an unknown age, and can only meet `any`.
   It's expected to, but does so only if it has the note. "No note" with a known age is an answer.
-- Of two replies, the fresher is kept, and any known age beats an unknown one. Of two of unknown age,
-  one with a note beats one without. Otherwise the first is kept.
+- Of the replies that meet the label's wish, the freshest is handed over, and any known age beats an
+  unknown one. Of two of unknown age, one with a note beats one without. Otherwise it's the first.
+  A failed read tells of the freshest of all its replies.
 - Of two edits to a note, the later by its writer's clock wins, and a tie goes to the writer that
   was declared later. But an edit always beats the note that its own site was showing, and if
   that note's time wasn't earlier, the edit counts as made 1ms after it.
 - An edit is made at its own site, with no message. If that replica is down, it's refused and isn't
   tried again. Runs of spaces in its text become one space.
+- A `write` is an edit that a reader makes, at any writer, linked to her site or not. It beats her mark
+  as well as its site's note, in the same way, even if she has no steady wish.
+- A reader's mark for a sample is the winner among the notes that she has saved or been handed, under
+  any wish. Refused writes, and replies that aren't handed over, don't count. No crash loses a mark,
+  and readers don't share them.
+- A read goes by the mark as it was when it began. A reply is behind if that mark beats its note, or
+  if there's a mark and it has no note. It then meets no steady wish, but can meet the others. For a
+  reader with no steady wish, no reply is behind.
 - Only replicas crash. A site's readers and links keep working while its replica is down.
 - A message between a reader and its own site takes 1ms, and is never lost.
 - A client asks the replica that it expects to meet the highest wish, then the one with the fewest
   missed replies, and then the quickest. After two misses in a row, a replica is a last resort.
+- A replica is expected to meet a steady wish whenever it's expected to meet the rest of it. Once any
+  reply to a read has been behind, the site where the mark was saved counts as the quickest in that
+  order, if the reader can ask it. Its timing still goes by its real estimate.
 - With an answer in hand, a client only asks replicas that it hasn't asked and expects to do better.
   With none, it keeps trying them all, with growing pauses, until its longest wish runs out. So a
   replica that returns late in the wait may be missed.
@@ -62,9 +72,16 @@
   nothing in hand, a client never waits for one replica until no stand-in is left. If its usual wait
   would, it asks one in time for its safety margin, or at once if there's no room for that.
   A read looks at the estimates again on its own replies and timers, and on each reply to a probe.
+- A stand-in's answer is handed over before its wish runs out, even if a healthy first choice would
+  have met a higher wish later.
+- If a stand-in hasn't answered, the next is asked at its last moment. If the first isn't expected by
+  then, the next is asked as it would be for a first choice, which can end the read sooner with a
+  lower wish.
+- A stand-in of unknown age is relied on to meet `any`, so a client may keep it for last. If it then
+  has no note, it can be too late for a slower replica that had one.
 - In one read, a replica isn't asked again until its last request is overdue and at least 100ms
   old, or for 1s after it has replied.
 - A cut, a slowdown or a loss affects the messages that are sent while it lasts. Slowdowns add up.
-- Actions at the same time happen in the order of their lines. A run ends when the last action has
-  begun and the last read has ended.
+- Actions at the same time happen in the order of their lines, and before any note that's handed over
+  in that millisecond. A run ends when the last action has begun and the last read has ended.
 - Each crash that `--crashes` adds lasts from 1s to 1m.
