@@ -178,7 +178,7 @@ pub fn Feed.add(edit self, batch: Batch) {
   if batch.through is some(time) { @through = max(time, @through else time) }
 }
 
-fn keep_if_winner(edit winners: Map<Text, Edit>, change: Edit) {
+pub fn keep_if_winner(edit winners: Map<Text, Edit>, change: Edit) {
   if winners.get(change.sample) is some(winner) and not change.beats(winner) { return }
   winners[change.sample] = change
 }

@@ -11,7 +11,7 @@ import ./wishes { Evidence, Rank }
 pub data Entry { at: Millis, what: Happening }  // `at` is the true time.
 
 pub type Happening =
-  | edited(SiteId, Edit)
+  | edited(SiteId, Edit, author: ReaderId?)
   | edit_refused(SiteId, sample: Text)
   | crashed(SiteId, length: Millis)
   | restarted(SiteId)

@@ -389,3 +389,38 @@ test "a reader asks a farther stand-in at once, if her short wish leaves no marg
     audit: 0 of 1 labels false
     """)
 }
+
+test "a reader's write beats her last one, though that was saved by a clock that's ahead"
+    with scenarios {
+  scenario = """
+    writer lab
+    writer home
+    link lab home 100ms
+    set jitter 0%
+    set sync 24h
+    set save 24h
+    set skew 5s
+    clock lab ahead 5s
+    reader ana at home wants any
+    at 1s write ana lab quartz thaw it
+    at 2s write ana home quartz do not thaw
+    at 3s crash home for 1s
+    at 11s read ana quartz
+    """
+  expect_timeline(scenario, """
+    00:01.000  lab        saves quartz for ana: "thaw it"
+    00:02.000  home       saves quartz for ana: "do not thaw"
+    00:03.000  home       crashes for 1s
+    00:04.000  home       restarts from its last save
+    00:11.000  ana #1     reads quartz
+    00:11.000  ana #1       asks home, expecting wish 1 (age 5.902s, delay 2ms)
+    00:11.002  ana #1     MET wish 1, any notes within 10s, from home (age 6.902s, delay 2ms): "do not thaw"
+
+    reader  promise met              reads  slowest
+    ana     1. any notes within 10s      1      2ms
+    ana     none: the read failed        0        -
+
+    network: 0 of 12 messages lost
+    audit: 0 of 1 labels false
+    """)
+}

@@ -81,14 +81,13 @@ const statement_forms: List<Text> = [
 
 fn Parser.deed(self, words: [Str]) -> Deed {
   match words {
-    ["edit", name, sample, _, ..] => {
-      site = @site(name)
-      if not @built.sites[site].is_writer {
-        fail Problem { message: "{name} is a mirror, which takes no edits" }
-      }
-
-      :write(site, sample, words[3..].join(" "))
+    ["edit", site, sample, _, ..] => :write(@writer(site), sample, words[3..].join(" "), none)
+    ["write", name, site, sample, _, ..] => {
+      author = @reader(name)
+      :write(@writer(site), sample, words[4..].join(" "), author)
     }
+    // This form isn't in `deed_forms`, so that a scenario with no `write` keeps its messages.
+    ["write", ..] => fail Problem { message: "expected: write READER SITE SAMPLE TEXT" }
     ["read", name, sample] => :look_up(@reader(name), sample)
     ["crash", name, "for", time] => :crash(@site(name), positive_length(time))
     ["cut", a, b, "for", time] => :disturb(:cut(@link(a, b)), positive_length(time))
@@ -176,6 +175,15 @@ fn Parser.new_name(self, name: Str) -> Text {
 fn Parser.site(self, name: Str) -> SiteId {
   @built.sites.find_where(site => site.name == name)
     else fail Problem { message: "no site above this line is called {name}" }
+}
+
+fn Parser.writer(self, name: Str) -> SiteId {
+  site = @site(name)
+  if not @built.sites[site].is_writer {
+    fail Problem { message: "{name} is a mirror, which takes no edits" }
+  }
+
+  site
 }
 
 fn Parser.reader(self, name: Str) -> ReaderId {

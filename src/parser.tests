@@ -23,6 +23,7 @@ const every_statement = """
   at 2m cut lab cloud for 6s
   at 3m slow lab cloud by 1s for 7s
   at 4m lose 50% for 8s
+  at 5m write ana lab quartz do  not thaw
   """
 
 test "each kind of statement is read" {
@@ -50,12 +51,13 @@ test "each kind of statement is read" {
   ]
   expect parsed.links.get(Link(0, 1)) == 40 and parsed.neighbors(1) == [0]
   expect parsed.script == [
-    Cue { at: 0, deed: :write(0, "quartz", "puck #3, at 100 K") },
+    Cue { at: 0, deed: :write(0, "quartz", "puck #3, at 100 K", none) },
     Cue { at: 5000, repeat: Repeat { period: 10_000, last: 60_000 }, deed: :look_up(0, "quartz") },
     Cue { at: 60_000, deed: :crash(1, 5000) },
     Cue { at: 120_000, deed: :disturb(:cut(Link(0, 1)), 6000) },
     Cue { at: 180_000, deed: :disturb(:slow(Link(0, 1), 1000), 7000) },
     Cue { at: 240_000, deed: :disturb(:lose(50), 8000) },
+    Cue { at: 300_000, deed: :write(0, "quartz", "do not thaw", 0) },
   ]
 }
 
@@ -87,6 +89,18 @@ test mistake_in {
   "set loss 101%"                         => "3: 101% isn't a whole percentage from 0% to 100%"
   "set loss 1%\nset loss 2%"              => "4: loss is already set"
   "every 1s from 2m to 1m lose 1% for 1s" => "3: 1m is before 2m"
+}
+
+fn mistake_in_write(words: Str) -> Text {
+  mistake_in("reader ana at cloud wants any\nat 1s write {words}")
+}
+
+test mistake_in_write {
+  "ana lab quartz hi"   => "nothing"
+  "ana lab quartz"      => "4: expected: write READER SITE SAMPLE TEXT"
+  "ana cloud quartz hi" => "4: cloud is a mirror, which takes no edits"
+  "ana moon quartz hi"  => "4: no site above this line is called moon"
+  "bo lab quartz hi"    => "4: no reader above this line is called bo"
 }
 
 expect parse("mirror cloud") fails Mistake { line: none, .. }

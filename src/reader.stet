@@ -1,6 +1,7 @@
 // The rules that a reader's client follows. It's given its clock's reading, and returns what to do.
 // Its reads may overlap, and share what it has learned about the replicas.
 import ./estimates { Estimate }
+import ./feeds { Edit }
 import ./millis { Millis }
 import ./reads { Outcome, Read, Reply, Source }
 import ./search { Choice, Search }
@@ -25,6 +26,7 @@ pub type Reader {
   known: List<Estimate>,  // by Source
   pending: Map<ReadId, Pending> = Map(),
   last_id: ReadId = 0,
+  marks: Map<Text, Edit> = Map(),  // by sample
 }
   claim every id, pending in @pending {
     id <= @last_id and pending.asked.wishes == @wishes and pending.asked.skew == @skew
@@ -84,6 +86,16 @@ pub fn Reader.new(wishes: [Wish], skew: Millis, source_count: Size) -> Reader {
   claim result.wishes == wishes and result.skew == skew and result.pending.is_empty()
 
   Reader { wishes: copy wishes, skew, known: List.filled(source_count, Estimate.new()) }
+}
+
+// Returns the winner among the notes of `sample` that this reader has saved or been handed.
+pub fn Reader.mark(self, sample: Str) -> Edit? { @marks.get(sample) }
+
+// Call this once a writer has saved an edit of this reader's.
+pub fn Reader.note_saved(edit self, change: Edit) {
+  claim identical(@pending, old @pending)
+
+  feeds.keep_if_winner(edit @marks, change)
 }
 
 pub fn Reader.start(edit self, sample: Str, now: Millis) -> (ReadId, List<Action>) {
@@ -241,6 +253,10 @@ fn Reader.advance(edit self, id: ReadId, now: Millis) -> List<Action> {
     }
     :done(outcome) => {
       _ = @pending.swap_remove(id)
+      if outcome is :met(delivery) and delivery.note is some(note) {
+        feeds.keep_if_winner(edit @marks, note)
+      }
+
       actions.push(:finish(outcome))
     }
   }

@@ -112,3 +112,28 @@ test "a reply of impossible age and no note meets no wish, and doesn't shut out 
     and delivery.source == 1
     and delivery.evidence.age == 1204
 }
+
+fn quartz(version: Int) -> Edit {
+  Edit { sample: "quartz", text: "", writer: 0, made_at: 0, version }
+}
+
+// Gives the reader a perfectly fresh reply, with this version of the note.
+fn Reader.show(
+  edit self,
+  request: Request,
+  source: Source,
+  version: Int,
+  now: Millis,
+) -> List<Action> {
+  @receive(request, Reply { source, answer: Answer { note: quartz(version), as_of: now } }, now)
+}
+
+test "a mark is the winner of what was saved and handed over, and a late reply doesn't count" {
+  handed = each(4, 6)
+  var reader = informed_reader()
+  reader.note_saved(quartz(5))
+  request = request_in(reader.start("quartz", 1000).1, 0)
+  expect reader.show(request, 0, handed, 1004) is [:finish(:met(_))]
+  expect reader.show(request, 0, 9, 1005).is_empty()
+  expect reader.mark("quartz") == quartz(max(5, handed)) and reader.mark("opal") is none
+}

@@ -156,13 +156,16 @@ pub fn Replica.vouch(edit self, now: Millis) {
 }
 
 // Makes an edit, and saves it before anyone can hear of it. Its version is normally the time, but
-// always beats the note that it replaces, even if that came from a clock that's ahead.
-pub fn Replica.write(edit self, sample: Str, text: Str, now: Millis) -> Edit {
+// always beats the note that it replaces and its author's `mark`, even if those came from a clock
+// that's ahead.
+pub fn Replica.write(edit self, sample: Str, text: Str, now: Millis, mark: Edit? = none) -> Edit {
   claim if (old self).note(sample) is some(replaced) { result.beats(replaced) }
+  claim if mark is some(seen) { result.beats(seen) }
 
   // The later edit wins, so a version runs ahead of the clock no further than it has to.
   claim result.version == now
     or ((old self).note(sample) is some(replaced) and now < result.version == replaced.version + 1)
+    or (mark is some(seen) and now < result.version == seen.version + 1)
   claim result.sample == sample and result.text == text and result.made_at == now
   claim @own == result.writer and @has_same_news_as(old self)
   claim @feeds[result.writer].edits == (old @feeds)[result.writer].edits + [result]
@@ -175,7 +178,9 @@ pub fn Replica.write(edit self, sample: Str, text: Str, now: Millis) -> Edit {
   }
 
   writer = @own else panic("a mirror takes no edits")
-  version = if @note(sample) is some(replaced) { max(now, replaced.version + 1) } else { now }
+  var version = now
+  if @note(sample) is some(replaced) { version = max(version, replaced.version + 1) }
+  if mark is some(seen) { version = max(version, seen.version + 1) }
   change = Edit { sample, text, writer, made_at: now, version }
   edit feed = @feeds[writer]
   feed.add(Batch { first: feed.edits.size, edits: [change], through: none })

@@ -34,6 +34,21 @@ test "a correction wins, even if it's made by a clock that's behind" {
   expect lab.text_of("quartz") == "100 K" and home.text_of("quartz") == "100 K"
 }
 
+// Returns the version of a write at time 100, given those of its site's note and its author's mark.
+fn version_over(shown: Int, marked: Int) -> Int {
+  var lab = Replica.new(2, 0), home = Replica.new(2, 1)
+  mark = lab.write("quartz", "thaw it", marked)
+  _ = home.write("quartz", "mounted", shown)
+  home.write("quartz", "do not thaw", 100, mark).version
+}
+
+test version_over {
+  99, 99   => 100
+  99, 100  => 101
+  200, 300 => 301
+  300, 200 => 301
+}
+
 test "of two edits that were made apart, the later wins, however many came before the other" {
   var lab = Replica.new(2, 0), home = Replica.new(2, 1)
   if each(false, true) { _ = lab.write("quartz", "mounted", 1) }

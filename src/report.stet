@@ -9,7 +9,10 @@ import ./wishes { Evidence, Rank }
 // Names and notes come from a file, so their control characters are replaced.
 pub fn line(plan: Scenario, entry: Entry) -> Text {
   (who, what): (Text, Text) = match entry.what {
-    :edited(site, change) => (plan.sites[site].name, "saves {change.sample}: \"{change.text}\"")
+    :edited(site, change, author) => {
+      for_whom: Text = if author is some(id) { " for {plan.readers[id].name}" } else { "" }
+      (plan.sites[site].name, "saves {change.sample}{for_whom}: \"{change.text}\"")
+    }
     :edit_refused(site, sample) => {
       (plan.sites[site].name, "is down, so an edit to {sample} is REFUSED")
     }

@@ -41,7 +41,7 @@ pub data Cue { at: Millis, repeat: Repeat? = none, deed: Deed }
 pub data Repeat { period: Millis, last: Millis }
 
 pub type Deed =
-  | write(site: SiteId, sample: Text, text: Text)
+  | write(site: SiteId, sample: Text, text: Text, author: ReaderId?)
   | look_up(reader: ReaderId, sample: Text)
   | crash(site: SiteId, length: Millis)
   | disturb(fault: Fault, length: Millis)

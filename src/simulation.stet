@@ -186,12 +186,14 @@ fn World.handle(edit self, event: Event) {
 
 fn World.perform(edit self, deed: Deed) {
   match deed {
-    :write(site, sample, text) if @is_up(site) => {
-      change = @servers[site].replica.write(sample, text, @site_clock(site))
+    :write(site, sample, text, author) if @is_up(site) => {
+      mark = if author is some(id) { @clients[id].reader.mark(sample) } else { none }
+      change = @servers[site].replica.write(sample, text, @site_clock(site), mark)
+      if author is some(id) { @clients[id].reader.note_saved(change) }
       @audit.record(change, @now)
-      @tell(:edited(site, change))
+      @tell(:edited(site, change, author))
     }
-    :write(site, sample, _) => @tell(:edit_refused(site, sample))
+    :write(site, sample, _, _) => @tell(:edit_refused(site, sample))
     :look_up(id, sample) => {
       (read_id, actions) = @clients[id].reader.start(sample, @reader_clock(id))
       @open_reads[(id, read_id)] = OpenRead { sample, started_at: @now }

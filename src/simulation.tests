@@ -345,7 +345,7 @@ fn link_after(place: Place) -> Link { Link(place, (place + 1) % 4) }
 
 fn Drawn.deed(self, at: Millis) -> Deed {
   match self {
-    :write(place, sample) => :write(place % 3, sample.name, "written at {at}")
+    :write(place, sample) => :write(place % 3, sample.name, "written at {at}", none)
     :look_up(place, sample) => :look_up(place, sample.name)
     :crash(place, length) => :crash(place, 100 * length)
     :cut(place, length) => :disturb(:cut(link_after(place)), 100 * length)
@@ -421,7 +421,7 @@ fn watch(plan: Scenario, seed: u64) -> Watched {
     for entry in entries[told..] {
       if entry.what is :crashed(site, length) {
         disks[site].down_until = max(disks[site].down_until, now + length)
-      } else if entry.what is :edited(site, change) {
+      } else if entry.what is :edited(site, change, _) {
         disks[site].saved[change.writer] = world.holdings(site)[change.writer]
         expect change.made_at == now + plan.sites[site].clock_offset
         made[change.writer].push(change)
@@ -441,7 +441,7 @@ fn watch(plan: Scenario, seed: u64) -> Watched {
 // Returns the winner among the edits to `sample` that were made at or before `time`.
 fn winner_at(entries: [Entry], sample: Str, time: Millis) -> Edit? {
   entries
-    .filter_map(entry => if entry.at <= time and entry.what is :edited(_, change) {
+    .filter_map(entry => if entry.at <= time and entry.what is :edited(_, change, _) {
       change
     } else {
       none
@@ -521,7 +521,7 @@ fn check_read(plan: Scenario, watched: Watched, began: Entry, is_within_skew: Bo
     expect delivery.note is not none or delivery.evidence.age is not none
     if delivery.note is some(note) {
       expect note.sample == sample
-        and entries.any(entry => entry.what is :edited(_, made) and made == note)
+        and entries.any(entry => entry.what is :edited(_, made, _) and made == note)
     }
 
     if is_within_skew
