@@ -17,7 +17,7 @@ type Parser {
   wanted: List<List<Wanted>> = [],
 }
 
-type Wanted { under: Millis?, within: Millis? }
+type Wanted { under: Millis?, within: Millis?, is_steady: Bool }
 
 pub fn parse(text: Str) -> Scenario {
   var parser = Parser {}
@@ -33,8 +33,11 @@ pub fn parse(text: Str) -> Scenario {
   }
 
   for id, wanted in parser.wanted {
-    parser.built.readers[id].wishes =
-      wanted.map(wish => Wish { under: wish.under, within: wish.within else parser.patience })
+    parser.built.readers[id].wishes = wanted.map(wish => Wish {
+      under: wish.under,
+      within: wish.within else parser.patience,
+      is_steady: wish.is_steady,
+    })
   }
 
   parser.built
@@ -119,15 +122,20 @@ fn misshapen(words: [Str], forms: [Text]) -> Problem {
 }
 
 fn parse_wish(text: Str) -> Wanted {
-  match text.words().list() {
-    ["any"] => Wanted { under: none, within: none }
-    ["any", "within", delay] => Wanted { under: none, within: positive_length(delay) }
-    ["under", age] => Wanted { under: positive_length(age), within: none }
-    ["under", age, "within", delay] => {
-      Wanted { under: positive_length(age), within: positive_length(delay) }
+  words = text.words().list()
+  is_steady = words is ["steady", ..]
+  (under, within): (Millis?, Millis?) = match words[(if is_steady { 1 } else { 0 })..] {
+    ["any"] => (none, none)
+    ["any", "within", delay] => (none, positive_length(delay))
+    ["under", age] => (positive_length(age), none)
+    ["under", age, "within", delay] => (positive_length(age), positive_length(delay))
+    else => {
+      prefix = if is_steady { "steady " } else { "" }
+      fail Problem { message: "expected a wish: {prefix}any|under TIME [within TIME]" }
     }
-    else => fail Problem { message: "expected a wish: any|under TIME [within TIME]" }
   }
+
+  Wanted { under, within, is_steady }
 }
 
 fn Parser.set(edit self, name: Str, value: Str) {

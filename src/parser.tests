@@ -118,3 +118,16 @@ test "what isn't set has the default that README.md gives" {
     jitter: 20,
   }
 }
+
+test "any wish may be steady, and the new words can still be names" {
+  parsed = parse("writer write\nreader steady at write wants steady under 1m within 1s, steady any")
+  expect parsed.readers[0].wishes == [
+    Wish { under: 60_000, within: 1000, is_steady: true },
+    Wish { under: none, within: 10_000, is_steady: true },
+  ]
+}
+
+test "steady has to be followed by a wish" {
+  expect mistake_in("reader ana at lab wants {each("steady", "steady steady any")}")
+    == "3: expected a wish: steady any|under TIME [within TIME]"
+}

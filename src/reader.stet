@@ -100,12 +100,17 @@ pub fn Reader.note_saved(edit self, change: Edit) {
 
 pub fn Reader.start(edit self, sample: Str, now: Millis) -> (ReadId, List<Action>) {
   claim result.0 == old @last_id + 1 and @last_id == result.0
-  claim @has_advanced(result.0, Read.new(@wishes, @skew, now), result.1, now)
+  claim @has_advanced(
+    result.0,
+    Read.new(@wishes, @skew, now, (old self).mark(sample)),
+    result.1,
+    now,
+  )
   claim @has_same_reads_as(old self, except: result.0)
 
   @last_id += 1
   id = @last_id
-  asked = Read.new(@wishes, @skew, now)
+  asked = Read.new(@wishes, @skew, now, @mark(sample))
   @pending[id] = Pending { sample, asked, search: Search.new(), wake_at: now }
   (id, @advance(id, now))
 }

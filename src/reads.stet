@@ -24,9 +24,23 @@ pub type Read {
   pub readonly skew: Millis,
   pub readonly started_at: Millis,
 
+  // The reader's mark when the read began. It's none if she has no steady wish.
+  pub readonly mark: Edit?,
+
   // Delay is measured when the read ends, so it's the same for all replies and the freshest is
-  // best.
+  // best. For a steady wish, that's the freshest of those that aren't behind.
   pub readonly freshest: Reply? = none,
+  pub readonly freshest_steady: Reply? = none,
+}
+  claim if @freshest_steady is some(reply) { reaches_mark(reply.answer.note, @mark) }
+
+// Whether `note` is at least as good as `mark`. Anything is, if there's no mark.
+pub spec fn reaches_mark(note: Edit?, mark: Edit?) -> Bool {
+  match (note, mark) {
+    (_, none) => true
+    (none, some(_)) => false
+    (some(shown), some(seen)) => (shown.version, shown.writer) >= (seen.version, seen.writer)
+  }
 }
 
 // A failure has the evidence that fell short, if any reply came, but never the notes.
@@ -34,17 +48,31 @@ pub type Outcome = met(Delivery) | failed(delay: Millis, closest: Evidence?)
 
 pub data Delivery { rank: Rank, evidence: Evidence, source: Source, note: Edit? }
 
-pub fn Read.new(wishes: [Wish], skew: Millis, now: Millis) -> Read {
+pub fn Read.new(wishes: [Wish], skew: Millis, now: Millis, mark: Edit? = none) -> Read {
   claim result.wishes == wishes and result.skew == skew and result.started_at == now
-  claim result.freshest is none
+  claim result.freshest is none and result.freshest_steady is none
+  claim result.mark == if (any wish in wishes { wish.is_steady }) { mark } else { none }
 
-  Read { wishes: copy wishes, skew, started_at: now }
+  wants_steady = wishes.any(wish => wish.is_steady)
+  Read { wishes: copy wishes, skew, started_at: now, mark: if wants_steady { mark } else { none } }
+}
+
+fn Read.is_behind(self, answer: Answer) -> Bool {
+  claim result == not reaches_mark(answer.note, @mark)
+
+  mark = @mark else return false
+  note = answer.note else return true
+  mark.beats(note)
 }
 
 pub fn Read.evidence(self, answer: Answer, now: Millis) -> Evidence {
   claim @is_evidence_for(answer, result, now)
 
-  Evidence { age: wishes.oldest_possible_age(answer.as_of, now, @skew), delay: now - @started_at }
+  Evidence {
+    age: wishes.oldest_possible_age(answer.as_of, now, @skew),
+    delay: now - @started_at,
+    is_behind: @is_behind(answer),
+  }
 }
 
 // Whether `answer` would meet `wish` if it were handed over at `now`.
@@ -56,24 +84,41 @@ pub spec fn Read.would_meet(self, answer: Answer, wish: Wish, now: Int) -> Bool 
     (some(limit), some(as_of)) => now - as_of + @skew < limit
   }
 
-  is_fresh_enough and now - @started_at <= wish.within
+  is_fresh_enough
+    and now - @started_at <= wish.within
+    and (not wish.is_steady or reaches_mark(answer.note, @mark))
+}
+
+// The reply that's kept in case the read ends with `wish`.
+pub spec fn Read.kept_for(self, wish: Wish) -> Reply? {
+  if wish.is_steady { @freshest_steady } else { @freshest }
 }
 
 pub spec fn Read.can_meet(self, wish: Wish, now: Int) -> Bool {
-  @freshest is some(reply) and @would_meet(reply.answer, wish, now)
+  @kept_for(wish) is some(reply) and @would_meet(reply.answer, wish, now)
 }
 
-// This read once `reply` has reached it. Of two replies that are equally fresh, the first is kept,
-// unless their age is unknown and only the second has a note.
-pub spec fn Read.with_reply(self, reply: Reply) -> Read {
-  is_freshest = match (@freshest, reply.answer.as_of) {
+// Of two replies that are equally fresh, the first is kept, unless their age is unknown and only
+// the second has a note.
+pub spec fn fresher_of(first: Reply?, reply: Reply) -> Reply? {
+  is_freshest = match (first, reply.answer.as_of) {
     (none, _) => true
     (some(kept), none) =>
       kept.answer.as_of is none and kept.answer.note is none and reply.answer.note is not none
     (some(kept), some(as_of)) => not (kept.answer.as_of is some(time) and time >= as_of)
   }
 
-  if is_freshest { Read { ..self, freshest: reply } } else { self }
+  if is_freshest { reply } else { first }
+}
+
+// This read once `reply` has reached it.
+pub spec fn Read.with_reply(self, reply: Reply) -> Read {
+  is_steady = reaches_mark(reply.answer.note, @mark)
+  Read {
+    ..self,
+    freshest: fresher_of(@freshest, reply),
+    freshest_steady: if is_steady { fresher_of(@freshest_steady, reply) } else { @freshest_steady },
+  }
 }
 
 pub fn Read.receive(edit self, reply: Reply) {
@@ -81,7 +126,7 @@ pub fn Read.receive(edit self, reply: Reply) {
   claim @wishes == old @wishes and @skew == old @skew and @started_at == old @started_at
   claim @freshest == reply or @freshest == old @freshest
 
-  // Whatever either answer could have met, the one that's kept can meet.
+  // Whatever either answer could have met, one that's kept can meet.
   claim every wish in @wishes {
     every now: Int {
       if (old self).can_meet(wish, now) or @would_meet(reply.answer, wish, now) {
@@ -95,8 +140,13 @@ pub fn Read.receive(edit self, reply: Reply) {
     @freshest is some(kept) and (kept.answer.note is not none or kept.answer.as_of is not none)
   }
 
-  if @freshest is some(kept) and not is_better(reply.answer, kept.answer) { return }
-  @freshest = reply
+  keep_if_fresher(edit @freshest, reply)
+  if not @is_behind(reply.answer) { keep_if_fresher(edit @freshest_steady, reply) }
+}
+
+fn keep_if_fresher(edit freshest: Reply?, reply: Reply) {
+  if freshest is some(kept) and not is_better(reply.answer, kept.answer) { return }
+  freshest = reply
 }
 
 // With no note and no age, the replica may just not have heard of the note.
@@ -114,8 +164,16 @@ pub fn Read.label(self, now: Millis) -> Rank? {
   claim (result is none) == every wish in @wishes { not @can_meet(wish, now) }
   claim if result is some(rank) { @is_highest_met(rank, now) }
 
-  reply = try @freshest
-  @label_for(reply.answer, now)
+  @wishes.find_where(
+    wish => @best_reply(wish) is some(reply)
+      and not says_nothing(reply.answer)
+      and wish.is_met_by(@evidence(reply.answer, now))
+  )
+}
+
+// If any reply so far meets `wish`, this one does.
+fn Read.best_reply(self, wish: Wish) -> read Reply? {
+  if wish.is_steady { @freshest_steady } else { @freshest }
 }
 
 pub fn Read.label_for(self, answer: Answer, now: Millis) -> Rank? {
@@ -141,10 +199,10 @@ pub fn Read.cutoff(self, now: Millis) -> Millis {
     every wish in @wishes { result >= @started_at + wish.within }
   }
 
-  (some(rank), some(reply)) = (@label(now), @freshest) else return @last_deadline(@wishes, now)
+  rank = @label(now) else return @last_deadline(@wishes, now)
   wish = @wishes[rank]
   var cutoff = min(@last_deadline(@wishes[..rank], now), @started_at + wish.within)
-  if wish.under is some(limit) and reply.answer.as_of is some(as_of) {
+  if wish.under is some(limit) and @best_reply(wish)?.answer.as_of is some(as_of) {
     cutoff = min(cutoff, as_of - @skew + limit - 1)
   }
 
@@ -184,7 +242,7 @@ pub spec fn Read.may_wait(self, now: Int, until: Int) -> Bool {
 pub spec fn Read.is_told_truly(self, outcome: Outcome, now: Int) -> Bool {
   match outcome {
     :met(delivery) => @is_highest_met(delivery.rank, now)
-      and @freshest is some(reply)
+      and @kept_for(@wishes[delivery.rank]) is some(reply)
       and delivery.note == reply.answer.note
       and delivery.source == reply.source
       and @is_evidence_for(reply.answer, delivery.evidence, now)
@@ -195,10 +253,12 @@ pub spec fn Read.is_told_truly(self, outcome: Outcome, now: Int) -> Bool {
 }
 
 pub spec fn Read.is_evidence_for(self, answer: Answer, evidence: Evidence, now: Int) -> Bool {
-  evidence.delay == now - @started_at and match answer.as_of {
-    some(as_of) => evidence.age is some(age) and age == now - as_of + @skew
-    none => evidence.age is none
-  }
+  evidence.delay == now - @started_at
+    and evidence.is_behind != reaches_mark(answer.note, @mark)
+    and match answer.as_of {
+      some(as_of) => evidence.age is some(age) and age == now - as_of + @skew
+      none => evidence.age is none
+    }
 }
 
 // Returns what the reader is told if the read ends now.
@@ -208,15 +268,17 @@ pub fn Read.outcome(self, now: Millis) -> Outcome {
   claim if result is :met(delivery) {
     @is_highest_met(delivery.rank, now)
       and satisfies(delivery.evidence, @wishes[delivery.rank])
-      and @freshest is some(reply)
+      and @kept_for(@wishes[delivery.rank]) is some(reply)
       and delivery.note == reply.answer.note
       and delivery.source == reply.source
       and delivery.evidence == @evidence(reply.answer, now)
   }
 
-  reply = @freshest else return :failed(now - @started_at, none)
+  rank = @label(now)
+    else return :failed(now - @started_at, @freshest.map(reply => @evidence(reply.answer, now)))
+
+  reply = @best_reply(@wishes[rank]) else panic("only a reply can meet a wish")
   evidence = @evidence(reply.answer, now)
-  rank = @label(now) else return :failed(evidence.delay, evidence)
   :met(Delivery { rank, evidence, source: reply.source, note: reply.answer.note })
 }
 
@@ -236,8 +298,8 @@ pub proof fn no_old_edit_is_missing(
 ) {
   require server.is_true_to(histories), writer < histories.size, histories[writer].has(change)
   require sent.answer == server.answer(change.sample)
-  require asked.freshest == sent.credible_part(arrived_at, asked.skew)
   require asked.outcome(now) == :met(delivery)
+  require asked.kept_for(asked.wishes[delivery.rank]) == sent.credible_part(arrived_at, asked.skew)
   require change.made_at - made <= asked.skew
 
   claim if asked.wishes[delivery.rank].under is some(limit) and now - made >= limit {

@@ -67,3 +67,31 @@ test kept {
   (none, 0), (mounted, none)       => 0
   (none, 0), (mounted, 0)          => 0
 }
+
+test "a fresher reply that's behind is only handed over under a wish that isn't steady" {
+  steady_then_any = [
+    Wish { under: none, within: 100, is_steady: true },
+    Wish { under: none, within: 200 },
+  ]
+  mark = Edit { ..mounted, writer: 1 }  // It only wins on the tie.
+  var replies: List<Reply> = [
+    Reply { source: 0, answer: Answer { note: mounted, as_of: 900 } },
+    Reply { source: 1, answer: Answer { note: mark, as_of: 800 } },
+    Reply { source: 2, answer: Answer { note: Edit { ..mark, version: 1 }, as_of: 700 } },
+  ]
+  var asked = Read.new(steady_then_any, 0, 1000, mark)
+  for at in [each(0..3), each(0..2), 0] { asked.receive(replies.remove(at)) }
+
+  expect asked.outcome(1100) is :met(early)
+    and (early.rank, early.source, early.evidence.is_behind) == (0, 1, false)
+  expect asked.outcome(1101) is :met(late)
+    and (late.rank, late.source, late.evidence.is_behind) == (1, 0, true)
+  expect asked.outcome(1201) == :failed(201, Evidence { age: 301, delay: 201, is_behind: true })
+}
+
+test "a read ends before its steady answer would lapse, though a fresher reply is behind" {
+  var asked = Read.new(ranked.map(wish => Wish { ..wish, is_steady: true }), 0, 100_000, mounted)
+  asked.receive(Reply { source: 0, answer: Answer { note: mounted, as_of: 40_100 } })
+  asked.receive(Reply { source: 1, answer: Answer { note: none, as_of: 100_000 } })
+  expect asked.label(100_010) == 1 and asked.cutoff(100_010) == 100_099
+}

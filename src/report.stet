@@ -74,7 +74,7 @@ fn step_text(plan: Scenario, person: Person, step: ReadStep) -> Text {
     }
     :failed(delay, closest) => {
       why: Text = if closest is some(evidence) {
-        "the freshest reply met no wish ({age_text(evidence.age)})"
+        "the freshest reply met no wish ({age_text(evidence.age)}{behind_text(evidence)})"
       } else {
         "no replica replied"
       }
@@ -90,7 +90,11 @@ fn rank_text(rank: Rank?) -> Text {
 }
 
 fn evidence_text(evidence: Evidence) -> Text {
-  "{age_text(evidence.age)}, delay {millis.text(evidence.delay)}"
+  "{age_text(evidence.age)}, delay {millis.text(evidence.delay)}{behind_text(evidence)}"
+}
+
+fn behind_text(evidence: Evidence) -> Text {
+  if evidence.is_behind { ", behind" } else { "" }
 }
 
 fn age_text(age: Millis?) -> Text {

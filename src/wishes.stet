@@ -1,8 +1,9 @@
 // A reader's ranked wishes, and the label that an answer earns.
 import ./millis { Millis }
 
-// Notes that are less than `under` old, or of any age if that's none, in `within` or less.
-pub data Wish { under: Millis?, within: Millis }
+// Notes that are less than `under` old, or of any age if that's none, in `within` or less. A
+// steady wish also needs them not to be behind.
+pub data Wish { under: Millis?, within: Millis, is_steady: Bool = false }
 
 // A position in a list of wishes. The most wanted wish is at 0.
 pub type Rank = Size
@@ -14,6 +15,9 @@ pub type Age = Millis where it >= 0
 pub data Evidence {
   age: Age?,      // No edit older than this is missing. It's none if nobody can say.
   delay: Millis,  // The whole wait, including attempts that came to nothing.
+
+  // Whether it falls short of the reader's mark. A forecast never expects that.
+  is_behind: Bool = false,
 }
 
 // Returns a replica's time as it reaches a reader, unless it would give an age below zero. That
@@ -33,7 +37,7 @@ pub fn oldest_possible_age(as_of: Millis?, now: Millis, skew: Millis) -> Age? {
 pub fn Wish.is_met_by(self, evidence: Evidence) -> Bool {
   claim result == satisfies(evidence, self)
 
-  if evidence.delay > @within { return false }
+  if evidence.delay > @within or (@is_steady and evidence.is_behind) { return false }
   limit = @under else return true
   evidence.age is some(age) and age < limit
 }
@@ -45,7 +49,7 @@ pub spec fn satisfies(evidence: Evidence, wish: Wish) -> Bool {
     (some(limit), some(age)) => age < limit
   }
 
-  is_fresh_enough and evidence.delay <= wish.within
+  is_fresh_enough and evidence.delay <= wish.within and not (wish.is_steady and evidence.is_behind)
 }
 
 // Returns the highest-ranked wish that the evidence meets, or none if it meets no wish.
@@ -61,7 +65,13 @@ pub fn label(wishes: [Wish], evidence: Evidence) -> Rank? {
 
 pub Wish is Shown {
   fn text(self) -> Text {
-    notes = if @under is some(limit) { "notes under {millis.text(limit)} old" } else { "any notes" }
+    kind = if @is_steady { "steady notes" } else { "notes" }
+    notes = if @under is some(limit) {
+      "{kind} under {millis.text(limit)} old"
+    } else {
+      "any {kind}"
+    }
+
     "{notes} within {millis.text(@within)}"
   }
 }
