@@ -666,3 +666,45 @@ test "a reader can't write at a mirror" with scenarios {
     expect result == refusal("line 5: home is a mirror, which takes no edits")
   })
 }
+
+test "after a reply that's behind, the mark's site is asked before a quicker mirror"
+    with scenarios {
+  scenario = """
+    writer lab
+    mirror home
+    mirror cloud
+    link lab home 200ms
+    link home cloud 100ms
+    link lab cloud 50ms
+    set jitter 0%
+    set sync 24h
+    set save 24h
+    reader ana at home wants steady under 1m within 500ms, any
+    at 1s edit lab quartz mounted
+    at 2s crash home for 1s
+    at 4s crash cloud for 1s
+    at 11s write ana lab quartz cracked
+    at 12s read ana quartz
+    """
+  expect_timeline(scenario, """
+    00:01.000  lab        saves quartz: "mounted"
+    00:02.000  home       crashes for 1s
+    00:03.000  home       restarts from its last save
+    00:04.000  cloud      crashes for 1s
+    00:05.000  cloud      restarts from its last save
+    00:11.000  lab        saves quartz for ana: "cracked"
+    00:12.000  ana #1     reads quartz
+    00:12.000  ana #1       asks home, expecting wish 1 (age 6.802s, delay 2ms)
+    00:12.002  ana #1       is disappointed by home: wish 2 (age 8.802s, delay 2ms, behind)
+    00:12.002  ana #1       asks lab, expecting wish 1 (age 200ms, delay 400ms)
+    00:12.402  ana #1     MET wish 1, steady notes under 1m old within 500ms, from lab (age 200ms, delay 402ms): "cracked"
+
+    reader  promise met                                reads  slowest
+    ana     1. steady notes under 1m old within 500ms      1    402ms
+    ana     2. any notes within 10s                        0        -
+    ana     none: the read failed                          0        -
+
+    network: 0 of 24 messages lost
+    audit: 0 of 1 labels false
+    """)
+}

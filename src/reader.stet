@@ -1,7 +1,7 @@
 // The rules that a reader's client follows. It's given its clock's reading, and returns what to do.
 // Its reads may overlap, and share what it has learned about the replicas.
 import ./estimates { Estimate }
-import ./feeds { Edit }
+import ./feeds { Edit, Writer }
 import ./millis { Millis }
 import ./reads { Outcome, Read, Reply, Source }
 import ./search { Choice, Search }
@@ -23,7 +23,8 @@ pub type Action =
 pub type Reader {
   wishes: List<Wish>,
   skew: Millis,
-  known: List<Estimate>,  // by Source
+  writers: List<Writer?>,  // by Source
+  known: List<Estimate>,   // by Source
   pending: Map<ReadId, Pending> = Map(),
   last_id: ReadId = 0,
   marks: Map<Text, Edit> = Map(),  // by sample
@@ -82,10 +83,16 @@ spec fn Reader.has_same_reads_as(self, before: Reader, except: ReadId) -> Bool {
   }
 }
 
-pub fn Reader.new(wishes: [Wish], skew: Millis, source_count: Size) -> Reader {
+// `writers` says which writer each replica that it can ask is, or none for a mirror.
+pub fn Reader.new(wishes: [Wish], skew: Millis, writers: [Writer?]) -> Reader {
   claim result.wishes == wishes and result.skew == skew and result.pending.is_empty()
 
-  Reader { wishes: copy wishes, skew, known: List.filled(source_count, Estimate.new()) }
+  Reader {
+    wishes: copy wishes,
+    skew,
+    writers: copy writers,
+    known: List.filled(writers.size, Estimate.new()),
+  }
 }
 
 // Returns the winner among the notes of `sample` that this reader has saved or been handed.
@@ -111,7 +118,8 @@ pub fn Reader.start(edit self, sample: Str, now: Millis) -> (ReadId, List<Action
   @last_id += 1
   id = @last_id
   asked = Read.new(@wishes, @skew, now, @mark(sample))
-  @pending[id] = Pending { sample, asked, search: Search.new(), wake_at: now }
+  mark_source = if asked.mark is some(mark) { @writers.find(mark.writer) } else { none }
+  @pending[id] = Pending { sample, asked, search: Search.new(mark_source), wake_at: now }
   (id, @advance(id, now))
 }
 
@@ -157,6 +165,7 @@ pub fn Reader.receive(edit self, request: Request, sent: Reply, now: Millis) -> 
 
   var actions = List<Action>()
   evidence = pending.asked.evidence(reply.answer, now)
+  if evidence.is_behind { pending.search.note_behind() }
   rank = pending.asked.label_for(reply.answer, now)
   if (rank else @wishes.size) > (hope else @wishes.size - 1) {
     actions.push(:note_disappointment(reply.source, evidence, rank))

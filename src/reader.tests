@@ -2,8 +2,11 @@ import ./replica { Answer }
 
 // Returns a reader that has found replica 0 to be near and replica 1 to be far, and both fresh.
 fn informed_reader() -> Reader {
-  var reader =
-    Reader.new([Wish { under: 60_000, within: 500 }, Wish { under: none, within: 900 }], 0, 2)
+  var reader = Reader.new(
+    [Wish { under: 60_000, within: 500 }, Wish { under: none, within: 900 }],
+    0,
+    [none, 0],
+  )
   reader.receive_status(0, 0, 0, 4)
   reader.receive_status(1, 0, 0, 200)
   reader
@@ -93,7 +96,7 @@ test "one missed reply puts a replica behind a slower one, until its late reply 
 }
 
 test "a forecast allows for the skew, and a reply that meets no wish is a disappointment" {
-  var reader = Reader.new([Wish { under: 1000, within: 500 }], 1000, 1)
+  var reader = Reader.new([Wish { under: 1000, within: 500 }], 1000, [0])
   reader.receive_status(0, 0, 0, 4)
   actions = reader.start("quartz", 10).1
   expect actions[0] is :ask(choice, _)
@@ -136,4 +139,45 @@ test "a mark is the winner of what was saved and handed over, and a late reply d
   expect reader.show(request, 0, handed, 1004) is [:finish(:met(_))]
   expect reader.show(request, 0, 9, 1005).is_empty()
   expect reader.mark("quartz") == quartz(max(5, handed)) and reader.mark("opal") is none
+}
+
+// Returns a steady reader whose mark is version 5, by writer 0. Her replicas answer in 4ms, 100ms,
+// 150ms and `last_delay`, and the last one is `last_writer`.
+fn steady_reader(last_writer: Writer, last_delay: Millis) -> Reader {
+  ranked = [Wish { under: none, within: 500, is_steady: true }, Wish { under: none, within: 900 }]
+  var reader = Reader.new(ranked, 0, [1, none, none, last_writer])
+  for source, delay in [4, 100, 150, last_delay] { reader.receive_status(source, 0, 0, delay) }
+  reader.note_saved(quartz(5))
+  reader
+}
+
+fn sources_asked(actions: [Action]) -> List<Source> {
+  actions.filter_map(action => if action is :ask(choice, _) { choice.source } else { none })
+}
+
+fn Reader.asks_after_behind(edit self) -> List<Source> {
+  first = request_in(@start("quartz", 1000).1, 0)
+  sources_asked(@show(first, 0, 4, 1004))
+}
+
+test "after a reply that's behind, the mark's site is next, if it's in reach and as promising" {
+  (writer, delay, next) = each((0, 496, 3), (0, 497, 1), (2, 200, 1))
+  var reader = steady_reader(writer, delay)
+  expect reader.asks_after_behind() == [next]
+
+  // Another read starts with the quickest again.
+  expect sources_asked(reader.start("quartz", 1005).1) == [0]
+}
+
+test "a missed reply still counts against the mark's site" {
+  var reader = steady_reader(0, 200)
+  reader.known[3].note_miss()
+  expect reader.asks_after_behind() == [1]
+}
+
+test "silence doesn't send a read to the mark's site, and a later reply that's behind does" {
+  var reader = steady_reader(0, 200)
+  (id, _) = reader.start("quartz", 1000)
+  second = request_in(reader.wake(id, 1018), 1)
+  expect sources_asked(reader.show(second, 1, 4, 1118)) == [3]
 }

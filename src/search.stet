@@ -13,7 +13,11 @@ const short_pause = 100
 // longer.
 const pause_after_reply = 1000
 
-pub type Search { attempts: Map<Source, Attempt> = Map() }
+pub type Search {
+  attempts: Map<Source, Attempt> = Map(),
+  mark_source: Source?,           // where the read's mark was saved, if the reader can ask there
+  has_been_behind: Bool = false,  // whether any reply has
+}
 
 // The latest request to one replica.
 type Attempt {
@@ -34,7 +38,7 @@ pub data Choice { source: Source, forecast: Forecast, hope: Rank? }
 pub type Next = wait(until: Millis) | done(Outcome)
 pub data Progress { choices: List<Choice> = [], next: Next }
 
-pub fn Search.new() -> Search { Search {} }
+pub fn Search.new(mark_source: Source? = none) -> Search { Search { mark_source } }
 
 // Returns how many different replicas have been asked.
 pub fn Search.asked_count(self) -> Size { @attempts.size }
@@ -46,6 +50,10 @@ pub fn Search.note_reply(edit self, source: Source, now: Millis) -> Rank? {
   attempt.retry_at = max(attempt.retry_at, now + pause_after_reply)
   attempt.hope
 }
+
+// Call this for a reply that's behind. The site that saved the mark can't be, so from now on it
+// counts as the quickest.
+pub fn Search.note_behind(edit self) { @has_been_behind = true }
 
 // Stops waiting for the replicas that are overdue, and returns them.
 pub fn Search.close_overdue(edit self, now: Millis) -> List<Source> {
@@ -203,9 +211,15 @@ fn Search.choose(self, asked: Read, known: [Estimate], now: Millis) -> Choice? {
       @count(choice.source),
       choice.hope else asked.wishes.size,
       known[choice.source].misses,
-      if choice.forecast is :expected(evidence) { evidence.delay } else { Int.max_value() },
+      @slowness(choice),
     )
   )
+}
+
+// This only orders the replicas. Their timing goes by the estimates.
+fn Search.slowness(self, choice: Choice) -> Int {
+  if @has_been_behind and @mark_source == choice.source { return Int.min_value() }
+  if choice.forecast is :expected(evidence) { evidence.delay } else { Int.max_value() }
 }
 
 fn Search.count(self, source: Source) -> Size { @attempts.get(source)?.count else 0 }

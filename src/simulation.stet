@@ -103,7 +103,8 @@ fn World.new(plan: Scenario, seed: u64) -> World {
 
   for id, person in plan.readers {
     sources = [person.site] + plan.neighbors(person.site)
-    client = Reader.new(person.wishes, plan.settings.skew, sources.size)
+    writers = sources.map(site => world.servers[site].replica.own)
+    client = Reader.new(person.wishes, plan.settings.skew, writers)
     world.clients.push(Client { reader: client, sources })
     world.schedule(0, :probe_timer(id))
   }
