@@ -6,7 +6,7 @@ fn version(number: Int) -> Edit {
 fn judged(shown: Int?, under: Millis?, within: Millis, told_age: Millis? = none) -> Finding {
   var audit = Audit.new()
   for index, number in [1, 5, 3, 7] { audit.record(version(number), 100 * (index + 1)) }
-  audit.judge("quartz", shown.map(version), told_age, Wish { under, within }, 950, 1000)
+  audit.judge("quartz", shown.map(version), told_age, Wish { under, within }, none, 950, 1000)
 }
 
 test judged {
@@ -20,7 +20,7 @@ test judged {
 }
 
 test "having no note is current if the sample was never edited" {
-  expect Audit.new().judge("opal", none, 0, Wish { under: 1, within: 1 }, 0, 1)
+  expect Audit.new().judge("opal", none, 0, Wish { under: 1, within: 1 }, none, 0, 1)
     == Finding { missed_age: none, is_kept: true }
 }
 
@@ -56,6 +56,31 @@ test "the audit finds the same missing edit as a look at every one" (
 
   note = shown.map(drawn => drawn.as_edit())
   now = history.size
-  expect audit.judge(sample.name, note, none, Wish { under: none, within: 0 }, now, now).missed_age
-    == first_missed.map(at => now - at)
+  expect audit.judge(
+    sample.name,
+    note,
+    none,
+    Wish { under: none, within: 0 },
+    none,
+    now,
+    now,
+  ).missed_age == first_missed.map(at => now - at)
+}
+
+// Reader 0 has seen versions 1, 5 and 3 of quartz.
+fn is_label_true(reader: ReaderId, sample: Str, shown: Int?, is_steady: Bool) -> Bool {
+  var audit = Audit.new()
+  for number in [1, 5, 3] { audit.record_seen(0, version(number)) }
+  wish = Wish { under: none, within: 1, is_steady }
+  audit.judge(sample, shown.map(version), none, wish, audit.best_seen(reader, sample), 0, 1).is_kept
+}
+
+test is_label_true {
+  0, "quartz", 6, true    => true
+  0, "quartz", 5, true    => true
+  0, "quartz", 4, true    => false
+  0, "quartz", none, true => false
+  0, "quartz", 4, false   => true
+  1, "quartz", 4, true    => true
+  0, "opal", none, true   => true
 }

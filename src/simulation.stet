@@ -1,7 +1,7 @@
 // Runs replicas and readers on a simulated network, one event at a time. Only this module knows the
 // true time. Each node is told what its own clock says.
 import random
-import ./audit { Audit }
+import ./audit { Audit, Standing }
 import ./feeds { Batch }
 import ./journal { Entry, Happening, ReadStep, Traffic }
 import ./millis { Millis }
@@ -48,7 +48,7 @@ fn comes_first(a: Scheduled, b: Scheduled) -> Bool { a.order < b.order }
 type Server { replica: Replica, neighbors: List<SiteId>, outages: Size = 0 }
 
 type Client { reader: Reader, sources: List<SiteId> }
-type OpenRead { sample: Text, started_at: Millis }
+type OpenRead { sample: Text, started_at: Millis, seen_before: Standing? }
 
 type World {
   plan: Scenario,
@@ -190,14 +190,19 @@ fn World.perform(edit self, deed: Deed) {
     :write(site, sample, text, author) if @is_up(site) => {
       mark = if author is some(id) { @clients[id].reader.mark(sample) } else { none }
       change = @servers[site].replica.write(sample, text, @site_clock(site), mark)
-      if author is some(id) { @clients[id].reader.note_saved(change) }
+      if author is some(id) {
+        @clients[id].reader.note_saved(change)
+        @audit.record_seen(id, change)
+      }
+
       @audit.record(change, @now)
       @tell(:edited(site, change, author))
     }
     :write(site, sample, _, _) => @tell(:edit_refused(site, sample))
     :look_up(id, sample) => {
       (read_id, actions) = @clients[id].reader.start(sample, @reader_clock(id))
-      @open_reads[(id, read_id)] = OpenRead { sample, started_at: @now }
+      seen_before = @audit.best_seen(id, sample)
+      @open_reads[(id, read_id)] = OpenRead { sample, started_at: @now, seen_before }
       @tell(:reading(id, read_id, :began(sample)))
       @act(id, read_id, actions)
     }
@@ -268,7 +273,9 @@ fn World.finish(edit self, id: ReaderId, read_id: ReadId, outcome: Outcome) -> R
     :met(delivery) => {
       wish = @plan.readers[id].wishes[delivery.rank]
       age = delivery.evidence.age
-      finding = @audit.judge(open.sample, delivery.note, age, wish, open.started_at, @now)
+      finding =
+        @audit.judge(open.sample, delivery.note, age, wish, open.seen_before, open.started_at, @now)
+      if delivery.note is some(note) { @audit.record_seen(id, note) }
       :met(@clients[id].sources[delivery.source], delivery, finding)
     }
     :failed(delay, closest) => :failed(delay, closest)

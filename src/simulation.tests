@@ -288,6 +288,29 @@ test "the audit times a read by itself, and doesn't take the client's word" {
   expect ending is :met(_, _, finding) and finding.is_kept == (delay == 500)
 }
 
+// Ends a read of Bo's with a made-up answer, and returns whether the audit believes its label.
+fn World.believes(edit self, read_id: ReadId, note: Edit?) -> Bool {
+  evidence = wishes.Evidence { age: 0, delay: 0 }
+  @finish(1, read_id, :met(reads.Delivery { rank: 0, evidence, source: 0, note }))
+      is :met(_, _, finding)
+    and finding.is_kept
+}
+
+test "the audit keeps its own record of what a reader had saved or been handed when a read began" {
+  var world = World.new(parser.parse("{two_sites}\nreader bo at home wants steady any"), 1)
+  world.perform(:look_up(1, "quartz"))
+  world.perform(:look_up(1, "quartz"))
+  if each(false, true) {
+    world.perform(:write(0, "quartz", "cracked", 1))
+  } else {
+    world.perform(:write(0, "quartz", "cracked", none))
+    expect world.believes(2, world.servers[0].replica.answer("quartz").note)
+  }
+
+  world.perform(:look_up(1, "quartz"))
+  expect world.believes(1, none) and not world.believes(3, none)
+}
+
 type Place = Int where 0 <= it <= 3     // Sites 0 to 2 are writers, and site 3 is a mirror.
 type Amount = Int where 1 <= it <= 200  // Each use scales it to a time that suits the ring.
 type Offset = Int where -500 <= it <= 500
