@@ -315,11 +315,11 @@ type Place = Int where 0 <= it <= 3     // Sites 0 to 2 are writers, and site 3 
 type Amount = Int where 1 <= it <= 200  // Each use scales it to a time that suits the ring.
 type Offset = Int where -500 <= it <= 500
 type Sample = quartz | opal
-data DrawnWish { under: Amount?, within: Amount }
+data DrawnWish { under: Amount?, within: Amount, is_steady: Bool }
 type DrawnWishes = List<DrawnWish> where 1 <= it.size <= 3
 
 type Drawn =
-  | write(Place, Sample)
+  | write(Place, Sample, author: Place?)
   | look_up(Place, Sample)
   | crash(Place, Amount)
   | cut(Place, Amount)
@@ -342,8 +342,12 @@ fn ring(drawn: DrawnWishes, offsets: [Offset; 8]) -> Scenario {
     },
   }
 
-  ranked =
-    drawn.map(wish => Wish { under: wish.under.map(age => 100 * age), within: 10 * wish.within })
+  ranked = drawn.map(wish => Wish {
+    under: wish.under.map(age => 100 * age),
+    within: 10 * wish.within,
+    is_steady: wish.is_steady,
+  })
+
   for place in 0..4 {
     plan.sites.push(Site {
       name: "site{place}",
@@ -368,7 +372,7 @@ fn link_after(place: Place) -> Link { Link(place, (place + 1) % 4) }
 
 fn Drawn.deed(self, at: Millis) -> Deed {
   match self {
-    :write(place, sample) => :write(place % 3, sample.name, "written at {at}", none)
+    :write(place, sample, author) => :write(place % 3, sample.name, "written at {at}", author)
     :look_up(place, sample) => :look_up(place, sample.name)
     :crash(place, length) => :crash(place, 100 * length)
     :cut(place, length) => :disturb(:cut(link_after(place)), 100 * length)
@@ -473,16 +477,33 @@ fn winner_at(entries: [Entry], sample: Str, time: Millis) -> Edit? {
     .max_by(change => (change.version, change.writer))
 }
 
-fn highest_met(ranked: [Wish], age: Millis?, delay: Millis) -> Size? {
+// Returns the notes of `sample` that reader `id` saved or was handed in `entries`.
+fn notes_seen(entries: [Entry], id: ReaderId, sample: Str) -> List<Edit> {
+  entries
+    .filter_map(entry => match entry.what {
+      :reading(who, _, :met(_, delivery, _)) if who == id => delivery.note
+      :edited(_, change, author) if author == id => change
+      else => none
+    })
+    .filter(note => note.sample == sample)
+}
+
+fn is_behind(note: Edit?, seen: [Edit]) -> Bool {
+  shown = note else return not seen.is_empty()
+  seen.any(earlier => (earlier.version, earlier.writer) > (shown.version, shown.writer))
+}
+
+fn highest_met(ranked: [Wish], age: Millis?, delay: Millis, was_behind: Bool) -> Size? {
   ranked.find_where(
     wish => delay <= wish.within
+      and not (wish.is_steady and was_behind)
       and (wish.under is none or (age is some(known) and known < (wish.under else 0)))
   )
 }
 
 // Checks how a read ended against the replies that reached it, and not what its client said of
 // them.
-fn check_replies(plan: Scenario, arrivals: [Arrival], began: Entry, ended: Entry) {
+fn check_replies(plan: Scenario, arrivals: [Arrival], seen: [Edit], began: Entry, ended: Entry) {
   :reading(id, _, ending) = ended.what else panic("a read's last entry is a step of it")
   person = plan.readers[id]
   sites = [person.site] + plan.neighbors(person.site)
@@ -491,22 +512,34 @@ fn check_replies(plan: Scenario, arrivals: [Arrival], began: Entry, ended: Entry
   // The label is as high as any reply could have had when it came, or at any time since.
   for arrival in arrivals {
     if arrival.reply.answer.note is none and arrival.age(plan, id, arrival.at) is none { continue }
+    was_behind = is_behind(arrival.reply.answer.note, seen)
     for time in [arrival.at, ended.at] {
-      if highest_met(person.wishes, arrival.age(plan, id, time), time - began.at) is some(rank) {
+      age = arrival.age(plan, id, time)
+      if highest_met(person.wishes, age, time - began.at, was_behind) is some(rank) {
         expect label is some(given) and given <= rank
       }
     }
   }
 
-  // What's handed over, or said to have fallen short, is one of those replies.
+  // What's handed over is the freshest of those that meet its wish, and what's said to have fallen
+  // short is the freshest of all. The sort is stable, so the first wins a tie.
+  by_freshness = arrivals.sorted_by(arrival => match arrival.age(plan, id, ended.at) {
+    some(age) => (0, age)
+    none => (if arrival.reply.answer.note is none { 2 } else { 1 }, 0)
+  })
+
   if ending is :met(site, delivery, _) {
-    expect arrivals.any(
-      arrival => sites[arrival.reply.source] == site
-        and arrival.reply.answer.note == delivery.note
-        and arrival.age(plan, id, ended.at) == delivery.evidence.age
-    )
+    is_steady = person.wishes[delivery.rank].is_steady
+    best =
+      by_freshness.first_where(each => not (is_steady and is_behind(each.reply.answer.note, seen)))
+    expect best is some(arrival)
+      and sites[arrival.reply.source] == site
+      and arrival.reply.answer.note == delivery.note
+      and arrival.age(plan, id, ended.at) == delivery.evidence.age
   } else if ending is :failed(_, some(closest)) {
-    expect arrivals.any(arrival => arrival.age(plan, id, ended.at) == closest.age)
+    expect by_freshness.first() is some(arrival)
+      and arrival.age(plan, id, ended.at) == closest.age
+      and closest.is_behind == is_behind(arrival.reply.answer.note, seen)
   } else {
     expect arrivals.is_empty()
   }
@@ -533,14 +566,29 @@ fn check_read(plan: Scenario, watched: Watched, began: Entry, is_within_skew: Bo
   expect steps.count(((_, step)) => step is :met(_, _, _) | :failed(_, _)) == 1
   (ended_at, ending) = steps[steps.size - 1]
   ended = Entry { at: ended_at, what: :reading(id, read_id, ending) }
-  check_replies(plan, watched.arrivals.get((id, read_id)) else [], began, ended)
+  earlier = entries[..(entries.find(began) else panic("a read begins in its own run"))]
+  seen: List<Edit> = if ranked.any(wish => wish.is_steady) {
+    notes_seen(earlier, id, sample)
+  } else {
+    []
+  }
+
+  check_replies(plan, watched.arrivals.get((id, read_id)) else [], seen, began, ended)
 
   delay = ended_at - began.at
   longest = ranked.map(wish => wish.within).max() else 0
   if ending is :met(_, delivery, finding) {
     expect delivery.evidence.delay == delay
     if is_within_skew { expect finding.is_kept }
-    expect delivery.rank == highest_met(ranked, delivery.evidence.age, delay)
+    was_behind = is_behind(delivery.note, seen)
+    expect delivery.evidence.is_behind == was_behind
+    expect delivery.rank == highest_met(ranked, delivery.evidence.age, delay, was_behind)
+    if ranked[delivery.rank].is_steady {
+      expect seen.all(
+        before => delivery.note is some(note) and (note == before or note.beats(before))
+      )
+    }
+
     expect delivery.note is not none or delivery.evidence.age is not none
     if delivery.note is some(note) {
       expect note.sample == sample
@@ -686,5 +734,45 @@ test "however wrong the clocks are, labels follow from the evidence and no age i
   for entry in watched.entries {
     check_read(plan, watched, entry, is_within_skew: false)
     if entry.what is :reading(_, _, step) and shown_age(step) is some(age) { expect age >= 0 }
+  }
+}
+
+test "readers who keep writing and reading one note never go backward, however wrong the clocks are" (
+  drawn: DrawnWishes,
+  offsets: [Offset; 8],
+  script: DrawnScript,
+  stretch: Stretch,
+  seed: u64,
+) {
+  var plan = ring(drawn, offsets)
+  for edit site in plan.sites { site.clock_offset *= stretch }
+  for edit person in plan.readers { person.wishes[0].is_steady = true }
+
+  // Each reader writes at two sites, and her reads often overlap.
+  last = add_script(edit plan, script) + 5000
+  for id in 0..4 {
+    plan.script.push(Cue {
+      at: 0,
+      repeat: Repeat { period: 1300, last },
+      deed: :look_up(id, "quartz"),
+    })
+
+    for turn in 0..2 {
+      deed: Deed = :write((id + turn) % 3, "quartz", "by reader{id}", id)
+      plan.script.push(Cue {
+        at: 900 * id + 400 * turn,
+        repeat: Repeat { period: 4700, last },
+        deed,
+      })
+    }
+  }
+
+  watched = watch(plan, seed)
+  for index, entry in watched.entries {
+    check_read(plan, watched, entry, is_within_skew: false)
+    if entry.what is :edited(_, change, some(id)) {
+      expect notes_seen(watched.entries[..index], id, change.sample)
+        .all(seen => change.version > seen.version)
+    }
   }
 }
