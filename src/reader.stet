@@ -3,7 +3,7 @@
 import ./estimates { Estimate }
 import ./feeds { Edit, Writer }
 import ./millis { Millis }
-import ./reads { Outcome, Read, Reply, Source }
+import ./reads { Delivery, Outcome, Read, Reply, Source, reaches_mark }
 import ./search { Choice, Search }
 import ./wishes { Evidence, Rank, Wish }
 
@@ -35,6 +35,11 @@ pub type Reader {
 
   claim every method {
     @wishes == old @wishes and @skew == old @skew and @last_id >= old @last_id
+  }
+
+  // No mark is ever lost or lowered.
+  claim every method {
+    every sample, mark in old @marks { reaches_mark(@marks.get(sample), mark) }
   }
 
 type Pending { sample: Text, asked: Read, search: Search, wake_at: Millis }
@@ -83,9 +88,28 @@ spec fn Reader.has_same_reads_as(self, before: Reader, except: ReadId) -> Bool {
   }
 }
 
+spec fn note_handed_over(actions: [Action]) -> Edit? {
+  if actions.last() is some(:finish(:met(delivery))) { delivery.note } else { none }
+}
+
+// Whether the marks are as they were `before`, except that `note` has replaced one that it beats,
+// or become its sample's first.
+spec fn Reader.has_marked(self, before: Reader, note: Edit?) -> Bool {
+  every sample: Text {
+    if note is some(seen)
+        and seen.sample == sample
+        and not reaches_mark(before.marks.get(sample), note) {
+      @marks.get(sample) == note
+    } else {
+      @marks.get(sample) == before.marks.get(sample)
+    }
+  }
+}
+
 // `writers` says which writer each replica that it can ask is, or none for a mirror.
 pub fn Reader.new(wishes: [Wish], skew: Millis, writers: [Writer?]) -> Reader {
   claim result.wishes == wishes and result.skew == skew and result.pending.is_empty()
+  claim result.marks.is_empty()
 
   Reader {
     wishes: copy wishes,
@@ -100,7 +124,7 @@ pub fn Reader.mark(self, sample: Str) -> Edit? { @marks.get(sample) }
 
 // Call this once a writer has saved an edit of this reader's.
 pub fn Reader.note_saved(edit self, change: Edit) {
-  claim identical(@pending, old @pending)
+  claim identical(@pending, old @pending) and @has_marked(old self, change)
 
   feeds.keep_if_winner(edit @marks, change)
 }
@@ -114,6 +138,7 @@ pub fn Reader.start(edit self, sample: Str, now: Millis) -> (ReadId, List<Action
     now,
   )
   claim @has_same_reads_as(old self, except: result.0)
+  claim @has_marked(old self, note_handed_over(result.1))
 
   @last_id += 1
   id = @last_id
@@ -135,6 +160,7 @@ pub fn Reader.receive(edit self, request: Request, sent: Reply, now: Millis) -> 
   }
 
   claim @has_same_reads_as(old self, except: request.id)
+  claim @has_marked(old self, note_handed_over(result))
 
   // The harm: a reply meets a wish, and yet the read fails, or ends with a lower label.
   claim if (old @pending).get(request.id) is some(pending)
@@ -189,13 +215,14 @@ pub fn Reader.wake(edit self, id: ReadId, now: Millis) -> List<Action> {
   }
 
   claim @has_same_reads_as(old self, except: id)
+  claim @has_marked(old self, note_handed_over(result))
 
   if @pending.get(id) is some(pending) and now >= pending.wake_at { @advance(id, now) } else { [] }
 }
 
 // Call this on asking every replica for its status, which keeps estimates current between reads.
 pub fn Reader.note_probes(edit self) {
-  claim identical(@pending, old @pending)
+  claim identical(@pending, old @pending) and identical(@marks, old @marks)
 
   for edit estimate in @known { estimate.note_probe() }
 }
@@ -207,7 +234,7 @@ pub fn Reader.receive_status(
   as_of: Millis?,
   now: Millis,
 ) {
-  claim identical(@pending, old @pending)
+  claim identical(@pending, old @pending) and identical(@marks, old @marks)
 
   age = wishes.oldest_possible_age(wishes.credible_time(as_of, now, @skew), now, @skew)
   @known[source].note_reply(asked_at, now, age)
@@ -233,7 +260,7 @@ pub fn Reader.review_timer(edit self, id: ReadId, now: Millis) -> List<Action> {
       identical(pending, Pending { ..before, wake_at: now }) and result == [:wake_at(now)]
     }
 
-  claim @has_same_reads_as(old self, except: id)
+  claim @has_same_reads_as(old self, except: id) and identical(@marks, old @marks)
 
   edit pending = @pending.get(id) else panic("only a pending read is reviewed")
   if not pending.search.would_wait_too_long(pending.asked, @known, now, pending.wake_at) {
@@ -247,16 +274,21 @@ pub fn Reader.review_timer(edit self, id: ReadId, now: Millis) -> List<Action> {
 fn Reader.advance(edit self, id: ReadId, now: Millis) -> List<Action> {
   claim (old @pending).get(id) is some(pending) and @has_advanced(id, pending.asked, result, now)
   claim @has_same_reads_as(old self, except: id) and @last_id == old @last_id
+  claim @has_marked(old self, note_handed_over(result))
 
   edit pending = @pending.get(id) else panic("only a pending read is advanced")
   var actions = List<Action>()
   for source in pending.search.close_overdue(now) {
+    invariant every i in 0..actions.size { actions[i] is not :finish(_) | :wake_at(_) }
+
     @known[source].note_miss()
     actions.push(:note_overdue(source))
   }
 
   progress = pending.search.advance(pending.asked, @known, now)
   for choice in progress.choices {
+    invariant every i in 0..actions.size { actions[i] is not :finish(_) | :wake_at(_) }
+
     actions.push(:ask(choice, Request { id, sample: pending.sample, asked_at: now }))
   }
 
@@ -276,4 +308,37 @@ fn Reader.advance(edit self, id: ReadId, now: Millis) -> List<Action> {
   }
 
   actions
+}
+
+// Whether the mark is at least as good as `seen`. That's so from when a note is saved or handed
+// over, as no mark is lowered.
+pub spec fn Reader.remembers(self, seen: Edit) -> Bool {
+  reaches_mark(@marks.get(seen.sample), seen)
+}
+
+// The harm that a steady wish guards against: going back behind a note that I've saved or read.
+// `reader` is the client as the read began. Nothing here assumes anything of a clock or a replica.
+pub proof fn a_steady_note_never_goes_back(
+  reader: Reader,
+  seen: Edit,
+  asked: Read,
+  delivery: Delivery,
+  now: Millis,
+) {
+  require reader.remembers(seen)
+  require asked.mark
+    == Read.new(asked.wishes, asked.skew, asked.started_at, reader.mark(seen.sample)).mark
+  require asked.is_told_truly(:met(delivery), now)
+
+  claim if asked.wishes[delivery.rank].is_steady {
+    delivery.note is some(note) and not seen.beats(note)
+  }
+}
+
+// `Replica.write` beats the mark that it's given, and so everything that the mark stands for.
+pub proof fn a_write_beats_all_that_was_seen(reader: Reader, seen: Edit, written: Edit) {
+  require reader.remembers(seen)
+  require if reader.mark(seen.sample) is some(mark) { written.beats(mark) }
+
+  claim written.beats(seen)
 }
