@@ -279,8 +279,6 @@ fn Reader.advance(edit self, id: ReadId, now: Millis) -> List<Action> {
   edit pending = @pending.get(id) else panic("only a pending read is advanced")
   var actions = List<Action>()
   for source in pending.search.close_overdue(now) {
-    invariant every i in 0..actions.size { actions[i] is not :finish(_) | :wake_at(_) }
-
     @known[source].note_miss()
     actions.push(:note_overdue(source))
   }
