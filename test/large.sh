@@ -27,5 +27,15 @@ grep -q 'MET wish 1' out
 grep -q 'MET wish 2' out
 grep -q 'FAILED after' out
 
+# The same day, but the readers make the edits and want steady notes first.
+sed -e 's/wants under/wants steady under/' \
+  -e 's/edit site\([0-9]*\)/write reader\1 site\1/' day > steady
+"$PROGRAM" steady --loss 20 --crashes 500 > out
+grep -q '^audit: 0 of .* labels false$' out
+test "$(grep -c -e '  MET wish' -e '  FAILED after' out)" = 207360
+grep -q 'MET wish 1, steady' out
+grep -q 'MET wish 2.*, behind)' out
+test "$(grep -c 'MET wish 1.*, behind)' out)" = 0
+
 # The built-in scenario needs no file.
 "$PROGRAM" --quiet | grep -q '^audit: 0 of 9 labels false$'
