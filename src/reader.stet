@@ -120,7 +120,7 @@ pub fn Reader.new(wishes: [Wish], skew: Millis, writers: [Writer?]) -> Reader {
 }
 
 // Returns the winner among the notes of `sample` that this reader has saved or been handed.
-pub fn Reader.mark(self, sample: Str) -> Edit? { @marks.get(sample) }
+pub fn Reader.mark(self, sample: Str) -> read Edit? { @marks.get(sample) }
 
 // Call this once a writer has saved an edit of this reader's.
 pub fn Reader.note_saved(edit self, change: Edit) {

@@ -28,7 +28,8 @@ pub type Read {
   pub readonly mark: Edit?,
 
   // Delay is measured when the read ends, so it's the same for all replies and the freshest is
-  // best. For a steady wish, that's the freshest of those that aren't behind.
+  // best. For a steady wish, that's the freshest of those that aren't behind. With no mark the
+  // two are the same, so only `freshest` is kept.
   pub readonly freshest: Reply? = none,
   pub readonly freshest_steady: Reply? = none,
 }
@@ -91,7 +92,7 @@ pub spec fn Read.would_meet(self, answer: Answer, wish: Wish, now: Int) -> Bool 
 
 // The reply that's kept in case the read ends with `wish`.
 pub spec fn Read.kept_for(self, wish: Wish) -> Reply? {
-  if wish.is_steady { @freshest_steady } else { @freshest }
+  if wish.is_steady and @mark is not none { @freshest_steady } else { @freshest }
 }
 
 pub spec fn Read.can_meet(self, wish: Wish, now: Int) -> Bool {
@@ -113,7 +114,7 @@ pub spec fn fresher_of(first: Reply?, reply: Reply) -> Reply? {
 
 // This read once `reply` has reached it.
 pub spec fn Read.with_reply(self, reply: Reply) -> Read {
-  is_steady = reaches_mark(reply.answer.note, @mark)
+  is_steady = @mark is not none and reaches_mark(reply.answer.note, @mark)
   Read {
     ..self,
     freshest: fresher_of(@freshest, reply),
@@ -141,7 +142,9 @@ pub fn Read.receive(edit self, reply: Reply) {
   }
 
   keep_if_fresher(edit @freshest, reply)
-  if not @is_behind(reply.answer) { keep_if_fresher(edit @freshest_steady, reply) }
+  if @mark is not none and not @is_behind(reply.answer) {
+    keep_if_fresher(edit @freshest_steady, reply)
+  }
 }
 
 fn keep_if_fresher(edit freshest: Reply?, reply: Reply) {
@@ -173,7 +176,7 @@ pub fn Read.label(self, now: Millis) -> Rank? {
 
 // If any reply so far meets `wish`, this one does.
 fn Read.best_reply(self, wish: Wish) -> read Reply? {
-  if wish.is_steady { @freshest_steady } else { @freshest }
+  if wish.is_steady and @mark is not none { @freshest_steady } else { @freshest }
 }
 
 pub fn Read.label_for(self, answer: Answer, now: Millis) -> Rank? {
