@@ -2,6 +2,11 @@
 
 ## Open questions about the spec
 
+- **Should a stand-in be relied on to be steady?** It's expected to be, so after a silent first choice
+  a client may keep the quickest for last. If that one is behind, a short steady wish can run out
+  though the mark's site could have met it, and the read fails. Rule 9 is taken not to cover this, as
+  what the client expected of the stand-in was wrong. Avoiding it would mean asking the mark's site
+  early, before any reply is behind.
 - **Should the hints for a bad line name `write` and `steady`?** A scenario that uses neither word has
   to print what it did before, so the list of actions and the form of a wish leave them out. An action
   or a wish that begins with one of them is shown its own form.

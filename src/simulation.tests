@@ -148,6 +148,27 @@ test "a stand-in that a probe finds during a read is asked in time" {
   expect endings(text) == "1 home {within} mounted"
 }
 
+// The lab is silent, home is behind, and the cloud has her edit. NOTES.md asks about this.
+test "a stand-in is relied on to be steady, so only a longer wish leaves time for the mark's site" {
+  (within, ending) = each((150, "failed 5000"), (1000, "1 cloud 812 cracked"))
+  text = """
+    mirror home
+    writer lab
+    writer cloud
+    link lab home 200ms
+    link cloud home 50ms
+    link lab cloud 10ms
+    set jitter 0%
+    set sync 24h
+    reader ana at home wants steady under 1m within 5s, steady any within {within}ms
+    at 1s write ana cloud quartz cracked
+    at 2s crash lab for 1s
+    at 11s cut lab home for 1m
+    at 12s read ana quartz
+    """
+  expect endings(text) == ending
+}
+
 test "a crash or a cut is over at the instant that its time is up" {
   expect endings_after(
     "at 20s crash lab for 1s\nat 21s edit lab quartz dry\nat 40s read ana quartz"
