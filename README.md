@@ -32,6 +32,34 @@ false label, which takes clocks that differ by more than `skew`, and 2 for a bad
 A label is false if its wish wasn't met, or if an edit older than its printed age was missing. An
 edit that lost to another edit of the same note doesn't count as missing.
 
+## Steady notes
+
+A note can be under a minute old, and still be older than one that you've just saved or read. A
+`steady` wish rules that out:
+
+    tmp/fresh - <<'END'
+    writer lab
+    mirror home
+    link lab home 100ms
+    reader ana at home wants steady under 1m within 500ms, any
+    at 1s edit lab quartz mounted
+    at 11s write ana lab quartz do not thaw
+    at 12s read ana quartz
+    END
+
+    00:01.000  lab        saves quartz: "mounted"
+    00:11.000  lab        saves quartz for ana: "do not thaw"
+    00:12.000  ana #1     reads quartz
+    00:12.000  ana #1       asks home, expecting wish 1 (age 407ms, delay 2ms)
+    00:12.002  ana #1       is disappointed by home: wish 2 (age 2.407s, delay 2ms, behind)
+    00:12.002  ana #1       asks lab, expecting wish 1 (age 104ms, delay 213ms)
+    00:12.218  ana #1     MET wish 1, steady notes under 1m old within 500ms, from lab (age 110ms, delay 218ms): "do not thaw"
+
+Ana's *mark* for a sample is the winner among the notes that she has saved by `write` or been handed.
+A reply is *behind* if the mark that she had when the read began beats its note, or if she had a mark
+and it has no note. It can then only meet a wish that isn't steady, and her client counts the site
+that saved the mark as the quickest. Her writes always beat her mark, whatever the clocks say.
+
 ## Limits
 
 - An age that's below zero on arrival, with `skew` added, gives a wrong clock away, and counts as
@@ -39,6 +67,11 @@ edit that lost to another edit of the same note doesn't count as missing.
   audit reports.
 - A client asks a stand-in while it still expects one to meet a wish. That goes by estimates, so a
   short wish can still be missed when they're wrong.
+- A very short fallback can lower a label when nothing is wrong. With `under 1m within 5s, any within
+  10ms`, a stale answer from nearby is handed over at 10ms, though a healthy replica 400ms away would
+  have met wish 1. A longer `within` avoids that.
+- A client can't tell that a replica is behind until it replies. So give a steady wish enough time to
+  ask another after that.
 - Of two edits to a note, one wins whole, and nobody is told of the other. The writers' clocks decide
   which, so a clock that's ahead, even within `skew`, can make the earlier edit win.
 
@@ -71,9 +104,10 @@ TIME is written as `500ms`, `1.5s` or `2m30s`, and a PERCENT as `5%`.
 | `every TIME from TIME to TIME ACTION` | It happens repeatedly |
 
 A WISH is `under TIME` or `any`, which may be followed by `within TIME`. Without that, it waits for
-`patience`. An ACTION is one of:
+`patience`. Any wish may begin with `steady`. An ACTION is one of:
 
     edit SITE SAMPLE TEXT
+    write READER SITE SAMPLE TEXT
     read READER SAMPLE
     crash SITE for TIME
     cut SITE SITE for TIME
@@ -101,13 +135,19 @@ that makes the calls.
 A reader's client (src/reader.stet, src/search.stet and src/reads.stet):
 
 - Every reply that's passed to an open read is weighed, however long it took, and the freshest is
-  kept. Of two of unknown age, one with a note is kept over one without. It changes no other read.
+  kept, as is the freshest that isn't behind. So no reply takes away a wish that another met. Of two
+  of unknown age, one with a note is kept over one without. It changes no other read.
 - A reply whose age is below zero on arrival is weighed as one of unknown age, however long it's
   held. Any other keeps its age.
 - A reader is never handed "no note" with an unknown age. Such a reply meets no wish.
-- A label is the highest wish that the freshest reply's age and the whole wait satisfy. The note,
-  age and delay that are handed over are that reply's. A read fails only if that reply meets no
-  wish, or there's none, and then only once its longest wish has run out.
+- A label is the highest wish that either kept reply meets, after the whole wait. The note, age and
+  delay that are handed over are those of the one that's kept for that wish. A read fails only if
+  neither meets a wish, or there's no reply, and then only once its longest wish has run out.
+- A mark is the winner among the notes that the client has handed over or been told were saved.
+  Nothing else changes it, and it's never lost or lowered.
+- A read goes by the mark as it was when it began. An answer that's labeled steady loses to none of
+  the notes that went into it, and isn't "no note" if there were any. This assumes nothing about
+  clocks or replicas. For a reader with no steady wish, no reply is behind.
 - Starting a read, a reply to it and its due timer each either end it or set a timer. That's no
   later than its longest wish allows, and before the answer in hand would lose its label. A reply or
   a timer for a read that has ended does nothing to it.
@@ -127,8 +167,9 @@ A replica (src/replica.stet and src/feeds.stet):
 - It sends a peer all that the peer lacks, and takes in all that it hears, unless that would leave a
   gap. So one pull that gets through, with no crash in between, leaves it lacking nothing that its
   peer had.
-- An edit is saved as it's made, and wins over the note that it replaces. Its version is its
-  writer's time, unless it has to be higher for that.
+- An edit is saved as it's made, and wins over the note that it replaces. If it's given a mark, it
+  also wins over every note that went into that. Its version is its writer's time, unless it has to
+  be higher to win.
 - A save keeps all the edits and times that are held, and a crash goes back to exactly those.
   Nothing that a replica does loses a saved edit, or leaves it unsaved.
 
@@ -150,9 +191,14 @@ repeated, and that clocks never run backward:
   and that all sites agree once the trouble is over. src/simulation.tests checks these on generated
   scripts of losses, crashes, slow links and wrong clocks. It judges each read by the replies that
   reached it and the edits that were really made.
+- That the simulator gives a reader's mark to the writer, tells her client what was saved, and leaves
+  marks alone in a crash or a refused write. The generated scripts judge each steady label and each
+  write by all that its reader had saved or been handed.
+- That the mark's site counts as the quickest once a reply has been behind.
 - That a client sends the requests that it notes, and whom it asks first: the estimates, the order
   and the pauses. So it's only tested that a read can't fail if a replica can meet its longest wish
-  in half of the time, or because of one silent first choice when the other estimates are right.
+  in half of the time, or because of one silent first choice when the other estimates are right and
+  no stand-in is behind.
 - That a probe's impossible age counts as unknown, and that a stand-in which a probe finds is passed
   on to the reads that are waiting.
 - That crashes don't get slower as edits pile up.
@@ -162,5 +208,6 @@ repeated, and that clocks never run backward:
 ## What's checked as it runs
 
 Every run audits each answer against the true time and edits: its wish's age and delay, and the age
-that's printed. Every age that a client works out is checked not to be negative. That check would stop
-the program, as would those on overflow and indexes.
+that's printed. It checks a steady label against its own record of what that reader had saved or been
+handed. Every age that a client works out is checked not to be negative. That check would stop the
+program, as would those on overflow and indexes.
