@@ -2,14 +2,12 @@
 
 ## Open questions about the spec
 
-- **Should a stand-in be relied on to be steady?** It's expected to be, so after a silent first choice
-  a client may keep the quickest for last. If that one is behind, a short steady wish can run out
-  though the mark's site could have met it, and the read fails. Rule 9 is taken not to cover this, as
-  what the client expected of the stand-in was wrong. Avoiding it would mean asking the mark's site
-  early, before any reply is behind.
-- **Should the hints for a bad line name `write` and `steady`?** A scenario that uses neither word has
-  to print what it did before, so the list of actions and the form of a wish leave them out. An action
-  or a wish that begins with one of them is shown its own form.
+- **May a replica leave a retired writer out of its age while it lacks some of that writer's edits?**
+  The ticket for `retire` says to leave it out from then on. But such a replica would call its notes
+  fresh with an old edit missing, which rule 2 forbids, so rule 2 is kept. The announcement also says
+  how many edits the writer made, and a replica leaves it out only while it holds them all. The cost:
+  if a site is switched off for good with an edit that nobody else has, it goes on aging everybody's
+  notes. Ending that would take a way to give the edit up, against rule 5.
 
 ## Rules that must always hold
 
@@ -17,7 +15,8 @@
    satisfy, never a higher one and never a lower one.
 2. If I'm told that notes are under a minute old, no edit that was made a minute ago or more, at any
    site, is missing from them. Nor is any edit older than the age that I'm told, under any wish. A
-   replica is only as fresh as its oldest news from any writer.
+   replica is only as fresh as its oldest news from any writer, apart from a retired one whose edits
+   it holds in full.
 3. If none of my wishes is met, I'm told that the read failed, and I get no notes. Every read ends
    once, no later than my longest wish allows.
 4. An answer that meets one of my wishes is never lost or downgraded while my client tries for a
@@ -30,10 +29,12 @@
 8. No age that I'm shown is negative. If a reply's or a probe's age, with `skew` added, is below zero
    when it reaches me, it's unknown, however long it's held. An age of exactly zero is known.
 9. If my client's estimates of a stand-in are right, and it can meet one of my wishes, one silent
-   first choice doesn't make my read fail.
+   first choice doesn't make my read fail. A stand-in is relied on to be steady, so if it turns out
+   to be behind, a short steady wish can run out though the mark's site could have met it.
 10. A note that's labeled steady is the same as, or wins over, every note of that sample that I saved
     or was handed before my read began, whatever is lost or crashes, and however wrong the clocks are.
 11. My write never loses to a note that I saved or was handed before it.
+12. A retired site never saves another edit, whatever crashes.
 
 ## Other rules that a user would notice
 
@@ -42,9 +43,19 @@
   every age.
 - Age and delay are measured when the answer is handed over, so they include any time that it was
   held while the client tried for a better one.
-- A writer that's down or cut off makes every replica age, even if it has edited nothing.
-- A replica that has never heard from some writer has an unknown age, and can only meet `any`.
-  It's expected to, but does so only if it has the note. "No note" with a known age is an answer.
+- A writer that's down or cut off makes every replica age, even if it has edited nothing, until
+  it retires.
+- Every replica knows of a retirement at once, with no message, even one that's down or cut off, and
+  no crash undoes it. Clients only learn the new ages from probes and replies.
+- A replica that lacks any edit of a retired writer's, to any sample, counts that writer in its age as
+  before. So a crash that loses one of those edits brings the writer back into that replica's age,
+  until it has heard the edit again.
+- A retired site refuses an `edit` or a `write` as retired, even while it's down. It carries on as a
+  mirror, and the notes that it saved win or lose as before. Retiring it again prints the same line,
+  and changes nothing.
+- A script can't retire a mirror, or every writer, however far apart the times are.
+- A replica that has never heard from some writer that it counts has an unknown age, and can only meet
+  `any`. It's expected to, but does so only if it has the note. "No note" with a known age is an answer.
 - Of the replies that meet the label's wish, the freshest is handed over, and any known age beats an
   unknown one. Of two of unknown age, one with a note beats one without. Otherwise it's the first.
   A failed read tells of the freshest of all its replies.
