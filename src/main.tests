@@ -708,3 +708,10 @@ test "after a reply that's behind, the mark's site is asked before a quicker mir
     audit: 0 of 1 labels false
     """)
 }
+
+test "the hint for a bad wish shows that it may be steady" with scenarios {
+  with_tool(() => {
+    expect run_command("-", input: "writer lab\nreader ana at lab wants stedy any\n")
+      == refusal("line 2: expected a wish: [steady] any|under TIME [within TIME]")
+  })
+}

@@ -89,8 +89,6 @@ fn Parser.deed(self, words: [Str]) -> Deed {
       author = @reader(name)
       :write(@writer(site), sample, words[4..].join(" "), author)
     }
-    // This form isn't in `deed_forms`, so that a scenario with no `write` keeps its messages.
-    ["write", ..] => fail Problem { message: "expected: write READER SITE SAMPLE TEXT" }
     ["read", name, sample] => :look_up(@reader(name), sample)
     ["crash", name, "for", time] => :crash(@site(name), positive_length(time))
     ["cut", a, b, "for", time] => :disturb(:cut(@link(a, b)), positive_length(time))
@@ -104,6 +102,7 @@ fn Parser.deed(self, words: [Str]) -> Deed {
 
 const deed_forms: List<Text> = [
   "edit SITE SAMPLE TEXT",
+  "write READER SITE SAMPLE TEXT",
   "read READER SAMPLE",
   "crash SITE for TIME",
   "cut SITE SITE for TIME",
@@ -129,10 +128,7 @@ fn parse_wish(text: Str) -> Wanted {
     ["any", "within", delay] => (none, positive_length(delay))
     ["under", age] => (positive_length(age), none)
     ["under", age, "within", delay] => (positive_length(age), positive_length(delay))
-    else => {
-      prefix = if is_steady { "steady " } else { "" }
-      fail Problem { message: "expected a wish: {prefix}any|under TIME [within TIME]" }
-    }
+    else => fail Problem { message: "expected a wish: [steady] any|under TIME [within TIME]" }
   }
 
   Wanted { under, within, is_steady }

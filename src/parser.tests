@@ -73,10 +73,10 @@ fn mistake_in(lines: Str) -> Text {
 test mistake_in {
   ""                                      => "nothing"
   "hello"                                 => "3: expected one of: writer, mirror, reader, link, clock, set, at, every"
-  "at 1s"                                 => "3: expected one of: edit, read, crash, cut, slow, lose"
+  "at 1s"                                 => "3: expected one of: edit, write, read, crash, cut, slow, lose"
   "at 1s crash lab"                       => "3: expected: crash SITE for TIME"
   "reader ana at lab wants"               => "3: expected: reader NAME at SITE wants WISH, WISH..."
-  "reader ana at lab wants any,"          => "3: expected a wish: any|under TIME [within TIME]"
+  "reader ana at lab wants any,"          => "3: expected a wish: [steady] any|under TIME [within TIME]"
   "reader lab at lab wants any"           => "3: the name lab is already in use"
   "reader ana at home wants any"          => "3: no site above this line is called home"
   "at 1s read ana quartz"                 => "3: no reader above this line is called ana"
@@ -129,5 +129,5 @@ test "any wish may be steady, and the new words can still be names" {
 
 test "steady has to be followed by a wish" {
   expect mistake_in("reader ana at lab wants {each("steady", "steady steady any")}")
-    == "3: expected a wish: steady any|under TIME [within TIME]"
+    == "3: expected a wish: [steady] any|under TIME [within TIME]"
 }
