@@ -1,14 +1,19 @@
 // The rules that a replica follows. It's given its clock's reading, and never touches a network.
 //
 // Replicas pull news from each other, and pass on what they've heard from any writer. A writer's
-// silence says nothing, so each one also vouches for the times when it made no edits.
+// silence says nothing, so each one also vouches for the times when it made no edits. That
+// stops mattering once it has retired, to a replica that holds all the edits that it made.
 import ./feeds { Batch, Edit, Feed, Writer }
 import ./millis { Millis }
 
 pub type Replica {
   pub readonly own: Writer?,       // It's none for a mirror, which takes no edits.
   pub readonly feeds: List<Feed>,  // one for each writer
+
+  // How many edits each writer made in all, or none until it retires. A crash doesn't lose these.
+  pub readonly final_counts: List<Size?>,
 }
+  claim @final_counts.size == @feeds.size
   claim every method { @own == old @own and @feeds.size == (old @feeds).size }
 
   // Nothing that a replica does can lose a saved edit, or leave it unsaved.
@@ -54,10 +59,29 @@ pub fn Replica.new(writer_count: Size, own: Writer?) -> Replica {
   claim result.own == own and result.feeds.size == writer_count
   claim every feed in result.feeds { feed.edits.is_empty() and feed.through is none }
 
-  Replica { own, feeds: List.filled(writer_count, Feed.new()) }
+  Replica {
+    own,
+    feeds: List.filled(writer_count, Feed.new()),
+    final_counts: List.filled(writer_count, none),
+  }
 }
 
-// Returns the time of the oldest news from any writer, or none if one has never been heard from.
+// Records the announcement that `writer` has retired, having made `final_count` edits in all.
+pub fn Replica.note_retired(edit self, writer: Writer, final_count: Size) {
+  if @final_counts[writer] is none { @final_counts[writer] = final_count }
+}
+
+pub fn Replica.has_retired(self) -> Bool { @own is some(own) and @final_counts[own] is not none }
+
+// Whether `writer` counts toward this replica's age. A retired one does for as long as any of its
+// edits is missing here, or the notes would be called fresh without that edit.
+fn Replica.awaits(self, writer: Writer) -> Bool {
+  final_count = @final_counts[writer] else return true
+  @feeds[writer].edits.size < final_count
+}
+
+// Returns the time of the oldest news from any writer that it awaits, or none if one of those has
+// never been heard from. At least one writer has to remain.
 pub fn Replica.as_of(self) -> Millis? {
   require @feeds.size > 0
   claim (result is none) == any feed in @feeds { feed.through is none }
@@ -69,9 +93,14 @@ pub fn Replica.as_of(self) -> Millis? {
     any feed in @feeds { feed.through == oldest }
   }
 
-  var oldest = try @feeds[0].through
-  for feed in @feeds { oldest = min(oldest, try feed.through) }
-  oldest
+  var oldest: Millis? = none
+  for writer, feed in @feeds {
+    if not @awaits(writer) { continue }
+    time = try feed.through
+    oldest = min(time, oldest else time)
+  }
+
+  oldest else panic("at least one writer remains")
 }
 
 // Returns the winning edit among those that this replica holds.
@@ -159,6 +188,7 @@ pub fn Replica.vouch(edit self, now: Millis) {
 // always beats the note that it replaces and its author's `mark`, even if those came from a clock
 // that's ahead.
 pub fn Replica.write(edit self, sample: Str, text: Str, now: Millis, mark: Edit? = none) -> Edit {
+  require not @has_retired()
   claim if (old self).note(sample) is some(replaced) { result.beats(replaced) }
   claim if mark is some(seen) { result.beats(seen) }
 

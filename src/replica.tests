@@ -79,6 +79,45 @@ test "a crash keeps a replica's own edits, and forgets unsaved news" {
   expect lab.answer("opal") == Answer { note: none, as_of: none }
 }
 
+test "a retired writer that made no edits is left out of the age, though it was never heard from" {
+  var lab = Replica.new(3, 0)
+  lab.vouch(100)
+  lab.note_retired(1, 0)
+  expect lab.as_of() is none
+
+  lab.note_retired(2, 0)
+  expect lab.as_of() == 100 and not lab.has_retired()
+}
+
+test "a retired writer counts toward the age whenever any of its edits is missing" {
+  var lab = Replica.new(2, 0), osaka = Replica.new(2, 1)
+  _ = osaka.write("quartz", "mounted", 10)
+  lab.pull_from(edit osaka, 20)
+  lab.vouch(9000)
+  lab.save()
+  _ = osaka.write("quartz", "cracked", 30)
+  lab.note_retired(1, 2)
+  expect lab.as_of() == 20
+
+  lab.pull_from(edit osaka, 40)
+  expect lab.as_of() == 9000 and lab.text_of("quartz") == "cracked"
+
+  lab.crash()
+  expect lab.as_of() == 20 and lab.text_of("quartz") == "mounted"
+
+  lab.pull_from(edit osaka, 50)
+  lab.save()
+  lab.crash()
+  expect lab.as_of() == 9000
+}
+
+test "a crash doesn't undo a retirement, though nothing was saved since" {
+  var osaka = Replica.new(2, 1)
+  osaka.note_retired(1, 0)
+  osaka.crash()
+  expect osaka.has_retired()
+}
+
 type Site = Int where 0 <= it <= 2  // Site 2 is a mirror.
 type Sample = quartz | opal
 
@@ -89,6 +128,7 @@ type Step =
   | deliver(u8)
   | save(Site)
   | crash(Site)
+  | retire_second
 
 test "whatever is lost, repeated or crashes, answers are as fresh as they say" (steps: List<Step>) {
   var replicas: List<Replica> = [Replica.new(2, 0), Replica.new(2, 1), Replica.new(2, none)]
@@ -98,7 +138,8 @@ test "whatever is lost, repeated or crashes, answers are as fresh as they say" (
   for now, step in steps {
     match step {
       :write(is_second, sample) => {
-        made.push(replicas[if is_second { 1 } else { 0 }].write(sample.name, "at {now}", now))
+        site = if is_second and not replicas[1].has_retired() { 1 } else { 0 }
+        made.push(replicas[site].write(sample.name, "at {now}", now))
       }
       :send(from, to) => {
         replicas[from].vouch(now)
@@ -110,6 +151,9 @@ test "whatever is lost, repeated or crashes, answers are as fresh as they say" (
       }
       :save(site) => replicas[site].save()
       :crash(site) => replicas[site].crash()
+      :retire_second => for edit replica in replicas {
+        replica.note_retired(1, made.count(change => change.writer == 1))
+      }
     }
 
     for edit replica in replicas {
