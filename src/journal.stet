@@ -12,11 +12,14 @@ pub data Entry { at: Millis, what: Happening }  // `at` is the true time.
 
 pub type Happening =
   | edited(SiteId, Edit, author: ReaderId?)
-  | edit_refused(SiteId, sample: Text)
+  | edit_refused(SiteId, sample: Text, Refusal)
+  | retired(SiteId)
   | crashed(SiteId, length: Millis)
   | restarted(SiteId)
   | disturbed(Fault, length: Millis)
   | reading(ReaderId, ReadId, ReadStep)
+
+pub type Refusal = down | retired
 
 pub type ReadStep =
   | began(sample: Text)

@@ -32,6 +32,16 @@ pub fn parse(text: Str) -> Scenario {
     fail Mistake { line: none, message: "a scenario needs at least one writer" }
   }
 
+  retiring = Set.of(parser.built.script.filter_map(cue => if cue.deed is :retire(site) {
+    site
+  } else {
+    none
+  }))
+
+  if retiring.size == parser.built.sites.count(site => site.is_writer) {
+    fail Mistake { line: none, message: "at least one writer must remain" }
+  }
+
   for id, wanted in parser.wanted {
     parser.built.readers[id].wishes = wanted.map(wish => Wish {
       under: wish.under,
@@ -96,6 +106,7 @@ fn Parser.deed(self, words: [Str]) -> Deed {
       :disturb(:slow(@link(a, b), positive_length(extra)), positive_length(time))
     }
     ["lose", share, "for", time] => :disturb(:lose(percent(share)), positive_length(time))
+    ["retire", site] => :retire(@writer(site))
     else => fail misshapen(words, deed_forms)
   }
 }
@@ -108,6 +119,7 @@ const deed_forms: List<Text> = [
   "cut SITE SITE for TIME",
   "slow SITE SITE by TIME for TIME",
   "lose PERCENT for TIME",
+  "retire SITE",
 ]
 
 // Shows the form that starts with the same word, or else the words that a form can start with.

@@ -73,7 +73,7 @@ fn mistake_in(lines: Str) -> Text {
 test mistake_in {
   ""                                      => "nothing"
   "hello"                                 => "3: expected one of: writer, mirror, reader, link, clock, set, at, every"
-  "at 1s"                                 => "3: expected one of: edit, write, read, crash, cut, slow, lose"
+  "at 1s"                                 => "3: expected one of: edit, write, read, crash, cut, slow, lose, retire"
   "at 1s crash lab"                       => "3: expected: crash SITE for TIME"
   "reader ana at lab wants"               => "3: expected: reader NAME at SITE wants WISH, WISH..."
   "reader ana at lab wants any,"          => "3: expected a wish: [steady] any|under TIME [within TIME]"
@@ -101,6 +101,19 @@ test mistake_in_write {
   "ana cloud quartz hi" => "4: cloud is a mirror, which takes no edits"
   "ana moon quartz hi"  => "4: no site above this line is called moon"
   "bo lab quartz hi"    => "4: no reader above this line is called bo"
+}
+
+fn mistake_with_two_writers(lines: Str) -> Text { mistake_in("writer osaka\n{lines}") }
+
+test mistake_with_two_writers {
+  "at 1s retire osaka\nat 2s retire osaka"            => "nothing"
+  "every 1s from 1s to 1m retire lab"                 => "nothing"
+  "at 1s retire lab\nat 1s retire osaka\nwriter lund" => "nothing"
+  "at 1s retire lab\nevery 1s from 1h to 2h retire osaka" => "0: at least one writer must remain"
+  "at 1s retire cloud"                                => "4: cloud is a mirror, which takes no edits"
+  "at 1s retire moon"                                 => "4: no site above this line is called moon"
+  "at 1s retire"                                      => "4: expected: retire SITE"
+  "at 1s retire osaka for 1s"                         => "4: expected: retire SITE"
 }
 
 expect parse("mirror cloud") fails Mistake { line: none, .. }

@@ -13,9 +13,15 @@ pub fn line(plan: Scenario, entry: Entry) -> Text {
       for_whom: Text = if author is some(id) { " for {plan.readers[id].name}" } else { "" }
       (plan.sites[site].name, "saves {change.sample}{for_whom}: \"{change.text}\"")
     }
-    :edit_refused(site, sample) => {
-      (plan.sites[site].name, "is down, so an edit to {sample} is REFUSED")
+    :edit_refused(site, sample, refusal) => {
+      why = match refusal {
+        :down => "is down"
+        :retired => "has retired"
+      }
+
+      (plan.sites[site].name, "{why}, so an edit to {sample} is REFUSED")
     }
+    :retired(site) => (plan.sites[site].name, "retires as a writer")
     :crashed(site, length) => (plan.sites[site].name, "crashes for {millis.text(length)}")
     :restarted(site) => (plan.sites[site].name, "restarts from its last save")
     :disturbed(fault, length) => ("network", "{fault_text(plan, fault)} for {millis.text(length)}")

@@ -45,5 +45,6 @@ pub type Deed =
   | look_up(reader: ReaderId, sample: Text)
   | crash(site: SiteId, length: Millis)
   | disturb(fault: Fault, length: Millis)
+  | retire(site: SiteId)
 
 pub type Fault = cut(Link) | slow(Link, extra: Millis) | lose(Percent)

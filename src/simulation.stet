@@ -187,6 +187,9 @@ fn World.handle(edit self, event: Event) {
 
 fn World.perform(edit self, deed: Deed) {
   match deed {
+    :write(site, sample, _, _) if @servers[site].replica.has_retired() => {
+      @tell(:edit_refused(site, sample, :retired))
+    }
     :write(site, sample, text, author) if @is_up(site) => {
       mark = if author is some(id) { @clients[id].reader.mark(sample) } else { none }
       change = @servers[site].replica.write(sample, text, @site_clock(site), mark)
@@ -198,7 +201,7 @@ fn World.perform(edit self, deed: Deed) {
       @audit.record(change, @now)
       @tell(:edited(site, change, author))
     }
-    :write(site, sample, _, _) => @tell(:edit_refused(site, sample))
+    :write(site, sample, _, _) => @tell(:edit_refused(site, sample, :down))
     :look_up(id, sample) => {
       (read_id, actions) = @clients[id].reader.start(sample, @reader_clock(id))
       seen_before = @audit.best_seen(id, sample)
@@ -215,6 +218,13 @@ fn World.perform(edit self, deed: Deed) {
     :disturb(fault, length) => {
       @network.disturb(fault, @now + length)
       @tell(:disturbed(fault, length))
+    }
+    :retire(site) => {
+      // A writer saves each edit as it's made, so its count is right even while it's down.
+      writer = @servers[site].replica.own else panic("only a writer retires")
+      final_count = @servers[site].replica.counts()[writer]
+      for edit server in @servers { server.replica.note_retired(writer, final_count) }
+      @tell(:retired(site))
     }
   }
 }

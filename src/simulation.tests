@@ -30,7 +30,7 @@ fn endings(text: Str) -> Text {
         "{delivery.rank} {plan.sites[site].name} {delivery.evidence.delay} {note}{verdict}"
       }
       :reading(_, _, :failed(delay, _)) => "failed {delay}"
-      :edit_refused(_, sample) => "refused {sample}"
+      :edit_refused(_, sample, _) => "refused {sample}"
       else => none
     })
     .join(", ")
@@ -96,6 +96,41 @@ test "one silent writer makes every replica stale, though it never edits" {
   expect endings_after(
     "writer far\nlink lab far 9ms\nat 20s crash far for 5m\nat 2m read ana quartz"
   ) == "1 home 2 mounted"
+}
+
+// Osaka's edit is stranded there from before it retires until 3m.
+test "a retired writer whose edit hasn't got out still ages the notes, until it has" {
+  trouble = each("crash osaka", "cut lab osaka")
+  lines = """
+    writer osaka
+    link lab osaka 50ms
+    at 20s edit osaka quartz cracked
+    at 20s {trouble} for 160s
+    at 21s retire osaka
+    at 2m read ana quartz
+    at 3m30s read ana quartz
+    at 4m crash osaka for 1h
+    at 10m read ana quartz
+    """
+  expect endings_after(lines) == "1 home 2 mounted, 0 home 2 cracked, 0 home 2 cracked"
+}
+
+test "a crash that loses a retired writer's edit makes the replica count that writer again" {
+  text = """
+    writer lab
+    writer osaka
+    link lab osaka 100ms
+    set save 1000h
+    reader ana at lab wants under 1m within 50ms, any within 50ms
+    at 1s edit lab quartz mounted
+    at 2s edit osaka quartz cracked
+    at 20s retire osaka
+    at 20s crash osaka for 1h
+    at 2m read ana quartz
+    at 3m crash lab for 1s
+    at 4m read ana quartz
+    """
+  expect endings(text) == "0 lab 2 cracked, 1 lab 2 mounted"
 }
 
 // The slowdown has taught the client to wait more than 10s for the lab.
