@@ -475,18 +475,34 @@ fn World.check_vouching(self, made: [List<Edit>]) {
   }
 }
 
+// Expects each replica to go by its oldest news, apart from that of a retired writer whose edits it
+// holds in full. `retired` has sites, and the writers are the first sites.
+fn World.check_ages(self, made: [List<Edit>], retired: Set<SiteId>) {
+  for server in @servers {
+    times = List
+      .filled_by(made.size, writer => Size(writer))
+      .filter(
+        writer => not retired.has(writer) or server.replica.feeds[writer].edits != made[writer]
+      )
+      .map(writer => server.replica.feeds[writer].through)
+    oldest = if times.has(none) { none } else { times.filter_map(time => time).min() }
+    expect server.replica.as_of() == oldest
+  }
+}
+
 // A reply that reached a reader while its read was open, whatever the client then did with it.
 data Arrival { at: Millis, reply: Reply }
 
 data Watched { entries: List<Entry>, arrivals: Map<(ReaderId, ReadId), List<Arrival>> }
 
-// Runs a scenario one event at a time, and expects that the saves come on time, and that a replica
-// that's down holds just what it had saved.
+// Runs a scenario one event at a time, and expects that the saves come on time, that a replica
+// that's down holds just what it had saved, and that a retired one saves no edit.
 fn watch(plan: Scenario, seed: u64) -> Watched {
   var world = World.new(plan, seed), entries = List<Entry>()
   var arrivals = Map<(ReaderId, ReadId), List<Arrival>>()
   var disks = List.filled_by(plan.sites.size, site => Disk { saved: world.holdings(site) })
   var made = List.filled(plan.sites.count(site => site.is_writer), List<Edit>())
+  var retired = Set<SiteId>()
   while not world.is_over() {
     next = copy (world.agenda.peek() else panic("timers keep the agenda from emptying"))
     now = next.order.0
@@ -507,11 +523,21 @@ fn watch(plan: Scenario, seed: u64) -> Watched {
       } else if entry.what is :edited(site, change, _) {
         disks[site].saved[change.writer] = world.holdings(site)[change.writer]
         expect change.made_at == now + plan.sites[site].clock_offset
+        expect not retired.has(site)
         made[change.writer].push(change)
+      } else if entry.what is :edit_refused(site, _, refusal) {
+        expect if retired.has(site) {
+          refusal == :retired
+        } else {
+          refusal == :down and now < disks[site].down_until
+        }
+      } else if entry.what is :retired(site) {
+        _ = retired.add(site)
       }
     }
 
     world.check_vouching(made)
+    if not retired.is_empty() { world.check_ages(made, retired) }
     for site, disk in disks {
       expect now - (disk.save_tick_at else 0) <= plan.settings.save
       if now < disk.down_until { expect world.holdings(site) == disk.saved }
@@ -692,7 +718,11 @@ test "every promise is kept, whatever is lost or crashes, and all sites agree af
 ) {
   var plan = ring(drawn, offsets)
   at = add_script(edit plan, script)
+  check_trouble_and_calm(plan, at, seed)
+}
 
+// `at` is when the last of the trouble in `plan` begins.
+fn check_trouble_and_calm(take plan: Scenario, at: Millis, seed: u64) {
   // All the readers also read at the same instants, through the trouble and once it's over.
   calm_at = at + 40_000
   for id in 0..4 {
@@ -724,6 +754,35 @@ test "every promise is kept, whatever is lost or crashes, and all sites agree af
       )
     }
   }
+}
+
+test "every promise is kept when writers retire with edits that haven't got out" (
+  drawn: DrawnWishes,
+  offsets: [Offset; 8],
+  script: DrawnScript,
+  remaining: Place,
+  retirements: [(Amount, Amount); 2],
+  seed: u64,
+) {
+  var plan = ring(drawn, offsets)
+  var last = add_script(edit plan, script)
+
+  // Each goes down just after an edit, retires, and is asked for more edits until after it's back.
+  for turn, (time, outage) in retirements {
+    site = (remaining + 1 + turn) % 3
+    at = 100 * time
+    plan.script.push(Cue {
+      at,
+      repeat: Repeat { period: 1000, last: at + 100 * outage + 1000 },
+      deed: :write(site, "quartz", "by site{site}", none),
+    })
+
+    plan.script.push(Cue { at, deed: :crash(site, 100 * outage) })
+    plan.script.push(Cue { at, deed: :retire(site) })
+    last = max(last, at)
+  }
+
+  check_trouble_and_calm(plan, last, seed)
 }
 
 type Stretch = Int where 5 <= it <= 50

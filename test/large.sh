@@ -37,5 +37,19 @@ grep -q 'MET wish 1, steady' out
 grep -q 'MET wish 2.*, behind)' out
 test "$(grep -c 'MET wish 1.*, behind)' out)" = 0
 
+# The first day again, but half of the writers retire at noon and are switched off an hour later.
+{
+  cat day
+  for i in $(seq 6 11); do
+    echo "at 12h retire site$i"
+    echo "at 13h crash site$i for 12h"
+  done
+} > retiring
+"$PROGRAM" retiring --loss 20 --crashes 500 > out
+grep -q '^audit: 0 of .* labels false$' out
+test "$(grep -c -e '  MET wish' -e '  FAILED after' out)" = 207360
+test "$(grep -c 'has retired, so' out)" = 25920
+grep -q '^1439:.*MET wish 1' out
+
 # The built-in scenario needs no file.
 "$PROGRAM" --quiet | grep -q '^audit: 0 of 9 labels false$'
