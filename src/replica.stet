@@ -14,11 +14,17 @@ pub type Replica {
   pub readonly final_counts: List<Size?>,
 }
   claim @final_counts.size == @feeds.size
+  claim any count in @final_counts { count is none }  // At least one writer remains.
   claim every method { @own == old @own and @feeds.size == (old @feeds).size }
 
   // Nothing that a replica does can lose a saved edit, or leave it unsaved.
   claim every method {
     every writer, feed in old @feeds { @feeds[writer].keeps_saved_edits_of(feed) }
+  }
+
+  // Nor can it undo a retirement.
+  claim every method {
+    every writer, count in old @final_counts { count is none or @final_counts[writer] == count }
   }
 
 // A note, or none if the sample has none, which reflects every edit made before `as_of`.
@@ -28,6 +34,16 @@ pub data Answer { note: Edit?, as_of: Millis? }
 pub spec fn Replica.is_true_to(self, histories: [List<Edit>]) -> Bool {
   histories.size == @feeds.size
     and every writer in 0..@feeds.size { @feeds[writer].is_true_to(histories[writer]) }
+    and every writer, count in @final_counts { count is none or count == histories[writer].size }
+}
+
+// Whether `writer` has retired, and this replica holds as many edits as it was said to have made.
+pub spec fn Replica.is_done_with(self, writer: Size) -> Bool {
+  @final_counts[writer] is some(count) and @feeds[writer].edits.size >= count
+}
+
+pub spec fn Replica.is_retired_writer(self) -> Bool {
+  @own is some(own) and own < @final_counts.size and @final_counts[own] is not none
 }
 
 pub spec fn news_is_true_to(news: [Batch], histories: [List<Edit>]) -> Bool {
@@ -58,6 +74,7 @@ pub fn Replica.new(writer_count: Size, own: Writer?) -> Replica {
 
   claim result.own == own and result.feeds.size == writer_count
   claim every feed in result.feeds { feed.edits.is_empty() and feed.through is none }
+  claim every count in result.final_counts { count is none }
 
   Replica {
     own,
@@ -68,10 +85,26 @@ pub fn Replica.new(writer_count: Size, own: Writer?) -> Replica {
 
 // Records the announcement that `writer` has retired, having made `final_count` edits in all.
 pub fn Replica.note_retired(edit self, writer: Writer, final_count: Size) {
+  require any other, count in @final_counts { other != writer and count is none }
+  claim every histories: List<List<Edit>> {
+    if (old self).is_true_to(histories) and histories[writer].size == final_count {
+      @is_true_to(histories)
+    }
+  }
+
+  // The first announcement stands, and no other writer, note or news is touched.
+  claim @final_counts[writer] == ((old @final_counts)[writer] else final_count)
+  claim every other, count in old @final_counts { other == writer or @final_counts[other] == count }
+  claim identical(@feeds, old @feeds)
+
   if @final_counts[writer] is none { @final_counts[writer] = final_count }
 }
 
-pub fn Replica.has_retired(self) -> Bool { @own is some(own) and @final_counts[own] is not none }
+pub fn Replica.has_retired(self) -> Bool {
+  claim result == @is_retired_writer()
+
+  @own is some(own) and @final_counts[own] is not none
+}
 
 // Whether `writer` counts toward this replica's age. A retired one does for as long as any of its
 // edits is missing here, or the notes would be called fresh without that edit.
@@ -81,20 +114,28 @@ fn Replica.awaits(self, writer: Writer) -> Bool {
 }
 
 // Returns the time of the oldest news from any writer that it awaits, or none if one of those has
-// never been heard from. At least one writer has to remain.
+// never been heard from.
 pub fn Replica.as_of(self) -> Millis? {
   require @feeds.size > 0
-  claim (result is none) == any feed in @feeds { feed.through is none }
+  claim (result is none)
+    == any writer, feed in @feeds { not @is_done_with(writer) and feed.through is none }
   claim if result is some(oldest) {
-    every feed in @feeds { feed.through is some(time) and oldest <= time }
+    every writer, feed in @feeds {
+      @is_done_with(writer) or (feed.through is some(time) and oldest <= time)
+    }
   }
 
   claim if result is some(oldest) {
-    any feed in @feeds { feed.through == oldest }
+    any writer, feed in @feeds { not @is_done_with(writer) and feed.through == oldest }
   }
 
   var oldest: Millis? = none
   for writer, feed in @feeds {
+    invariant every earlier in 0..writer {
+      @is_done_with(earlier)
+        or (@feeds[earlier].through is some(heard) and oldest is some(least) and least <= heard)
+    }
+
     if not @awaits(writer) { continue }
     time = try feed.through
     oldest = min(time, oldest else time)
@@ -142,7 +183,7 @@ pub fn Replica.answer(self, sample: Str) -> Answer {
     }
   }
 
-  // No edit from before `as_of`, by any writer, is missing from the note.
+  // No edit from before `as_of`, by any writer, retired or not, is missing from the note.
   claim every histories: List<List<Edit>> {
     if @is_true_to(histories) and result.as_of is some(as_of) {
       every history in histories {
@@ -175,7 +216,7 @@ pub fn Replica.vouch(edit self, now: Millis) {
       and @feeds[own].edits == (old @feeds)[own].edits
   }
 
-  claim @has_same_news_as(old self)
+  claim @has_same_news_as(old self) and @final_counts == old @final_counts
 
   // A mirror has nothing to vouch for.
   claim if @own is none { identical(self, old self) }
@@ -188,7 +229,9 @@ pub fn Replica.vouch(edit self, now: Millis) {
 // always beats the note that it replaces and its author's `mark`, even if those came from a clock
 // that's ahead.
 pub fn Replica.write(edit self, sample: Str, text: Str, now: Millis, mark: Edit? = none) -> Edit {
-  require not @has_retired()
+  // Every caller has to prove this, so a retired site never saves another edit.
+  proved require not @is_retired_writer()
+  claim @final_counts == old @final_counts
   claim if (old self).note(sample) is some(replaced) { result.beats(replaced) }
   claim if mark is some(seen) { result.beats(seen) }
 
@@ -247,7 +290,7 @@ pub fn Replica.hear(edit self, news: [Batch]) {
     }
   }
 
-  claim @has_heard(old self, news)
+  claim @has_heard(old self, news) and @final_counts == old @final_counts
 
   for writer, batch in news { @feeds[writer].add(batch) }
 }
@@ -258,6 +301,7 @@ pub fn Replica.save(edit self) {
   }
 
   claim every writer, feed in old @feeds { @feeds[writer].has_saved(feed) }
+  claim @final_counts == old @final_counts
 
   for edit feed in @feeds { feed.save() }
 }
@@ -269,6 +313,7 @@ pub fn Replica.crash(edit self) {
   }
 
   claim every writer, feed in old @feeds { @feeds[writer].is_last_save_of(feed) }
+  claim @final_counts == old @final_counts
 
   for edit feed in @feeds { feed.crash() }
 }
@@ -314,4 +359,7 @@ pub proof fn level_replicas_agree(
   require histories.size > 0, a.counts() == b.counts()
 
   claim a.answer(sample).note == b.answer(sample).note
+
+  prove every writer in 0..histories.size { a.feeds[writer].edits == b.feeds[writer].edits }
+  prove every change: Edit { a.holds(change) == b.holds(change) }
 }
