@@ -361,5 +361,4 @@ pub proof fn level_replicas_agree(
   claim a.answer(sample).note == b.answer(sample).note
 
   prove every writer in 0..histories.size { a.feeds[writer].edits == b.feeds[writer].edits }
-  prove every change: Edit { a.holds(change) == b.holds(change) }
 }
