@@ -223,6 +223,8 @@ fn World.perform(edit self, deed: Deed) {
       // A writer saves each edit as it's made, so its count is right even while it's down.
       writer = @servers[site].replica.own else panic("only a writer retires")
       final_count = @servers[site].replica.counts()[writer]
+
+      // allow(slow-guard): one look through the writers costs less than a pull does.
       for edit server in @servers { server.replica.note_retired(writer, final_count) }
       @tell(:retired(site))
     }
