@@ -60,8 +60,43 @@ A reply is *behind* if the mark that she had when the read began beats its note,
 and it has no note. It can then only meet a wish that isn't steady, and her client counts the site
 that saved the mark as the quickest. Her writes always beat her mark, whatever the clocks say.
 
+## Retiring a writer
+
+A writer that's switched off ages everybody's notes, since it might have made an edit. If its work is
+over, `retire` it:
+
+    tmp/fresh - <<'END'
+    writer lab
+    writer osaka
+    link lab osaka 100ms
+    reader ana at lab wants under 1m within 500ms, any
+    at 1s edit osaka quartz mounted
+    at 1m crash osaka for 6h
+    at 3m read ana quartz
+    at 4m retire osaka
+    at 5m read ana quartz
+    at 6m edit osaka quartz thawed
+    END
+
+    00:01.000  osaka      saves quartz: "mounted"
+    01:00.000  osaka      crashes for 6h
+    03:00.000  ana #1     reads quartz
+    03:00.000  ana #1       asks lab, expecting wish 2 (age 1m53.525s, delay 2ms)
+    03:00.002  ana #1     MET wish 2, any notes within 10s, from lab (age 2m3.525s, delay 2ms): "mounted"
+    04:00.000  osaka      retires as a writer
+    05:00.000  ana #2     reads quartz
+    05:00.000  ana #2       asks lab, expecting wish 1 (age 1ms, delay 2ms)
+    05:00.002  ana #2     MET wish 1, notes under 1m old within 500ms, from lab (age 1ms, delay 2ms): "mounted"
+    06:00.000  osaka      has retired, so an edit to quartz is REFUSED
+
+Every site is told at once, even one that's down or cut off, and no crash undoes it. A replica that
+holds all of the retired site's edits leaves it out of its age. The site refuses every later `edit`
+and `write`, and carries on as a mirror. At least one writer must remain.
+
 ## Limits
 
+- A replica that lacks one of a retired site's edits still counts that site in its age, as its notes
+  really are out of date. So leave the site on until another has heard its last edit and saved it.
 - An age that's below zero on arrival, with `skew` added, gives a wrong clock away, and counts as
   unknown. A wrong clock that leaves the age at zero or more can still give a false label, which the
   audit reports.
@@ -113,6 +148,7 @@ A WISH is `under TIME` or `any`, which may be followed by `within TIME`. Without
     cut SITE SITE for TIME
     slow SITE SITE by TIME for TIME
     lose PERCENT for TIME
+    retire SITE
 
 | Setting | Default | Meaning |
 |-|-|-|
@@ -163,7 +199,8 @@ A replica (src/replica.stet and src/feeds.stet):
 - An answer's note is an edit that the replica holds, to the sample that was asked for, and none of
   those beats it. There's no note only if there's no such edit.
 - Its freshness is that of its oldest news from any writer, and it has none until it has heard from
-  them all. When a writer vouches, its own news becomes at least as late as its clock.
+  them all. That leaves out a retired writer just when it holds as many edits as that writer was
+  announced to have made. When a writer vouches, its own news becomes at least as late as its clock.
 - It sends a peer all that the peer lacks, and takes in all that it hears, unless that would leave a
   gap. So one pull that gets through, with no crash in between, leaves it lacking nothing that its
   peer had.
@@ -172,12 +209,16 @@ A replica (src/replica.stet and src/feeds.stet):
   be higher to win.
 - A save keeps all the edits and times that are held, and a crash goes back to exactly those.
   Nothing that a replica does loses a saved edit, or leaves it unsaved.
+- Once it's told of a retirement, nothing undoes that, not even a crash. The telling changes no note.
+- A replica that has been told of its own retirement never makes another edit. This one is proved of
+  the simulator's calls too.
 
 These last ones assume that news comes from other replicas unaltered, though it may be lost, late or
-repeated, and that clocks never run backward:
+repeated, that a retirement is announced with the true number of edits, and that clocks never run
+backward:
 
-- Editing, vouching, passing on news, saving and crashing never leave a replica vouching for a time
-  whose edits it lacks, or showing a note that nobody wrote.
+- Editing, vouching, passing on news, retiring, saving and crashing never leave a replica vouching for
+  a time whose edits it lacks, or showing a note that nobody wrote.
 - So a note that's labeled "under a minute old" is the same as, or wins over, every edit to it from
   a minute ago or more. The same goes for every edit older than the age that it's given, under any
   wish. This also assumes that clocks are within `skew`.
@@ -194,6 +235,8 @@ repeated, and that clocks never run backward:
 - That the simulator gives a reader's mark to the writer, tells her client what was saved, and leaves
   marks alone in a crash or a refused write. The generated scripts judge each steady label and each
   write by all that its reader had saved or been handed.
+- That the simulator tells every replica of a retirement, with the true number of edits. Generated
+  scripts retire writers that are down with edits that nobody else has.
 - That the mark's site counts as the quickest once a reply has been behind.
 - That a client sends the requests that it notes, and whom it asks first: the estimates, the order
   and the pauses. So it's only tested that a read can't fail if a replica can meet its longest wish
@@ -209,5 +252,5 @@ repeated, and that clocks never run backward:
 
 Every run audits each answer against the true time and edits: its wish's age and delay, and the age
 that's printed. It checks a steady label against its own record of what that reader had saved or been
-handed. Every age that a client works out is checked not to be negative. That check would stop the
-program, as would those on overflow and indexes.
+handed. Every age that a client works out is checked not to be negative, and every retirement to
+leave a writer. Those checks would stop the program, as would those on overflow and indexes.
