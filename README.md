@@ -96,7 +96,7 @@ and `write`, and carries on as a mirror. At least one writer must remain.
 ## Limits
 
 - A replica that lacks one of a retired site's edits still counts that site in its age, as its notes
-  really are out of date. So leave the site on until another has heard its last edit and saved it.
+  may be out of date. So leave the site on until another has heard its last edit and saved it.
 - An age that's below zero on arrival, with `skew` added, gives a wrong clock away, and counts as
   unknown. A wrong clock that leaves the age at zero or more can still give a false label, which the
   audit reports.
