@@ -165,65 +165,69 @@ reads, takes a few seconds.
 
 ## What's proved
 
-The proofs are about one node's calls, and cover those that return. They don't cover the simulator
-that makes the calls.
+The proofs are about the rules that one client or one replica follows, in the calls that return. They
+don't cover the simulator that makes those calls. They show that a label is the best that the replies
+support. That a client asks the right replicas, and tries for a higher wish, is only tested.
 
 A reader's client (src/reader.stet, src/search.stet and src/reads.stet):
 
-- Every reply that's passed to an open read is weighed, however long it took, and the freshest is
-  kept, as is the freshest that isn't behind. So no reply takes away a wish that another met. Of two
-  of unknown age, one with a note is kept over one without. It changes no other read.
-- A reply whose age is below zero on arrival is weighed as one of unknown age, however long it's
-  held. Any other keeps its age.
+- A read weighs every reply that reaches it before it ends. It keeps the freshest, and the freshest
+  that isn't behind, so no reply takes away a wish that another met. Of two of unknown age, it
+  prefers one with a note. A reply changes no other read.
+- A reply whose age is below zero on arrival counts as one of unknown age, however long it's held.
+  Any other keeps its age.
 - A reader is never handed "no note" with an unknown age. Such a reply meets no wish.
-- A label is the highest wish that either kept reply meets, after the whole wait. The note, age and
-  delay that are handed over are those of the one that's kept for that wish. A read fails only if
-  neither meets a wish, or there's no reply, and then only once its longest wish has run out.
+- A label is the highest wish that a kept reply meets, after the whole wait. The note and age that
+  are handed over are that reply's. A read fails only if no reply meets a wish, and then only once
+  its longest wish has run out.
 - A mark is the winner among the notes that the client has handed over or been told were saved.
   Nothing else changes it, and it's never lost or lowered.
-- A read goes by the mark as it was when it began. An answer that's labeled steady loses to none of
-  the notes that went into it, and isn't "no note" if there were any. This assumes nothing about
-  clocks or replicas. For a reader with no steady wish, no reply is behind.
-- Starting a read, a reply to it and its due timer each either end it or set a timer. That's no
-  later than its longest wish allows, and before the answer in hand would lose its label. A reply or
-  a timer for a read that has ended does nothing to it.
-- A reply that comes just on a wish's deadline never gives up on that wish. That's left to a timer,
-  so that other replies in the same millisecond count.
-- With no answer in hand, a read waits into the second half of its longest wish only once it has noted
-  a request to every replica, and then never past the time when one is due another try.
-- With no answer in hand, if a replica that's measured and not yet asked is expected to meet a wish,
-  a read only sets a timer for when one still would be, by the same estimates.
+- A note that's labeled steady is the same as, or wins over, the reader's mark when the read began.
+  So it isn't "no note" if she had a mark. This assumes nothing about clocks or replicas. For a reader
+  with no steady wish, no reply is behind.
+- A read that hasn't ended always has a timer set. That's due no later than its longest wish allows,
+  and before the answer in hand would lose its label. A read that has ended stays ended.
+- A reply that comes just on a wish's deadline never makes the read give up on that wish, so other
+  replies in the same millisecond still count.
+- With no answer in hand, a read plans to wait into the second half of its longest wish only once it
+  has asked every replica, and then only until one is due another try.
+- With no answer in hand, a read never waits until it's too late for every *stand-in*. That's a
+  replica that it has measured, hasn't asked and expects to meet a wish. This goes by the client's
+  estimates, right or wrong.
 
 A replica (src/replica.stet and src/feeds.stet):
 
-- An answer's note is an edit that the replica holds, to the sample that was asked for, and none of
-  those beats it. There's no note only if there's no such edit.
-- Its freshness is that of its oldest news from any writer, and it has none until it has heard from
-  them all. That leaves out a retired writer just when it holds as many edits as that writer was
-  announced to have made. When a writer vouches, its own news becomes at least as late as its clock.
+- It answers with the winner among the edits that it holds to the sample that was asked for. There's
+  no note only if it holds no such edit.
+- It's as fresh as its oldest news from any writer, and its age is unknown until it has heard from
+  them all. It leaves a retired writer out just when it holds as many edits as that writer was
+  announced to have made.
+- A writer can *vouch* that it has made no other edits so far. That brings its news of itself up to
+  the time on its clock.
 - It sends a peer all that the peer lacks, and takes in all that it hears, unless that would leave a
   gap. So one pull that gets through, with no crash in between, leaves it lacking nothing that its
   peer had.
-- An edit is saved as it's made, and wins over the note that it replaces. If it's given a mark, it
-  also wins over every note that went into that. Its version is its writer's time, unless it has to
-  be higher to win.
-- A save keeps all the edits and times that are held, and a crash goes back to exactly those.
-  Nothing that a replica does loses a saved edit, or leaves it unsaved.
-- Once it's told of a retirement, nothing undoes that, not even a crash. The telling changes no note.
-- A replica that has been told of its own retirement never makes another edit. This one is proved of
-  the simulator's calls too.
+- An edit is saved as it's made. It wins over the note that its site was showing, and over the mark
+  that comes with it, if any. It counts as made at the time on its writer's clock, or just late
+  enough to win over those.
+- A save keeps all the news that it holds, and a crash goes back to exactly that. Nothing that a
+  replica does loses a saved edit, or leaves it unsaved.
+- Once it's told of a retirement, nothing that it does undoes that, not even a crash. Being told
+  changes no note.
+- Once it's told of its own retirement, it never makes another edit. This one is proved of the
+  simulator's calls too.
 
 These last ones assume that news comes from other replicas unaltered, though it may be lost, late or
 repeated, that a retirement is announced with the true number of edits, and that clocks never run
 backward:
 
-- Editing, vouching, passing on news, retiring, saving and crashing never leave a replica vouching for
-  a time whose edits it lacks, or showing a note that nobody wrote.
+- A replica never says that it's up to date as of some time while it lacks an edit from before then.
+  Nor does it show a note that nobody wrote.
 - So a note that's labeled "under a minute old" is the same as, or wins over, every edit to it from
   a minute ago or more. The same goes for every edit older than the age that it's given, under any
   wish. This also assumes that clocks are within `skew`.
 - Two replicas that hold as many edits from each writer show the same notes. This also assumes that
-  no two edits to a note have both the same writer and the same version.
+  a writer's edits to one note never count as made at the same time.
 
 ## What's only tested
 
@@ -238,10 +242,10 @@ backward:
 - That the simulator tells every replica of a retirement, with the true number of edits. Generated
   scripts retire writers that are down with edits that nobody else has.
 - That the mark's site counts as the quickest once a reply has been behind.
-- That a client sends the requests that it notes, and whom it asks first: the estimates, the order
-  and the pauses. So it's only tested that a read can't fail if a replica can meet its longest wish
-  in half of the time, or because of one silent first choice when the other estimates are right and
-  no stand-in is behind.
+- That a client sends the requests that it plans, and wakes when it planned to ask another. Also whom
+  it asks and when: the estimates, the order and the pauses. So it's only tested that a read can't
+  fail if a replica can meet its longest wish in half of the time, or because of one silent first
+  choice when the other estimates are right and no stand-in is behind or lacks both age and note.
 - That a probe's impossible age counts as unknown, and that a stand-in which a probe finds is passed
   on to the reads that are waiting.
 - That crashes don't get slower as edits pile up.
