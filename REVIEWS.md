@@ -75,3 +75,74 @@ Each of these follows README.md or NOTES.md, was seen, and could hurt a user. Th
 8. **A clock that's 5ms ahead fails reads under the default `skew`.** With one writer, `clock lab ahead
    5ms` and a reader beside it who wants `any`, a read of a sample with no note fails after 10s. The
    line says "age unknown", and nothing points to the clock.
+
+## 2027-01-07, second review, at 501a5e9
+
+Two more bugs: a label that's too low, and another run that takes minutes. The code hasn't changed
+since the review above, so its two bugs stand.
+
+**What was tried.** 2,000 random scenarios (56,000 reads) were each compared with runs that should
+print the same: a second run, the program from before `retire` (9df19e9), `every` written out as `at`,
+all clocks moved by 100 hours either way, `--loss` as a setting, the totals of `--quiet`, and retiring
+again. None differed, and the totals matched the timelines. 20,000 more, with no jitter, were searched
+for a good reply that came in time and didn't count. Three had one, all of them bug 1. Also tried:
+replies that come minutes late, days with no fault at all, long wishes, overlapping faults, 400,000
+lines, 5,000 readers, 100 writers, 200 mirrors, a 1 MB note, a week, notes that look like comments or
+verdicts, and a full disk.
+
+### Bugs
+
+**1. A reply on the fallback's deadline shuts out a better one in the same millisecond.**
+
+    mirror cloud
+    writer lab
+    mirror home
+    link home lab 200ms
+    link home cloud 200ms
+    link lab cloud 10ms
+    set jitter 0%
+    reader ana at home wants steady any within 500ms, any within 400ms
+    at 1s crash home for 1h
+    at 1m write ana lab quartz do not thaw
+    at 1m read ana quartz
+
+- Right: wish 1, from lab, "do not thaw". The client asks cloud and lab at once, expecting wish 1 of
+  each, and both replies reach it at 400ms. Rule 4 says that the label is the highest wish that any
+  reply meets, in whatever order they came. README.md says of a reply that's just on a wish's deadline
+  that "other replies in the same millisecond still count".
+- Seen, on seeds 1 to 5: `MET wish 2, any notes within 400ms, from cloud (..., behind): no note`, so
+  Ana is told that the sample she just wrote to has no note. She gets wish 1, at the same 400ms, if the
+  first two lines are swapped, if the fallback is `within 401ms` or is left out, or if wish 1 is made
+  *stricter*, with `within 400ms`.
+
+**2. A link that gets steadily slower makes a day take minutes.** `day` is as in the review above.
+
+    (cat day; echo "every 1s from 0s to 24h slow site0 site1 by 1ms for 24h") | tmp/main - --quiet
+
+- Right: a few seconds, as README.md says of a day at twelve sites. NOTES.md says that slowdowns add
+  up, and the link's delay only reaches 86s. With the whole 86s from the start, the day takes 1.8s,
+  and with steps of 60ms every minute, 3.9s. All three send 3.2 million messages.
+- Seen: 212s, run alone, in 160 MB.
+
+### For the owner to decide
+
+Each of these was seen, and could hurt a user, though no rule forbids it. The first two begin with
+`writer lab`, `mirror home` and `link lab home 100ms`.
+
+1. **With no fault at all, a reader sometimes gets a note from before her own write.** Take `reader ana
+   at home wants steady any within 5s, any`, `every 7s from 1m to 24h write ana lab quartz y`, and the
+   same for `read ana quartz`. No message is lost, yet 20 of 12,335 reads fall to wish 2. Read 321 gives
+   up on lab at 237ms of its 5s, over ordinary jitter. README.md's advice, to give the wishes more time,
+   doesn't help.
+2. **One late reply can stop a read from trying again.** Take `set jitter 0%`, a reader at home who wants
+   `any`, an edit at 1s, `at 1m slow lab home by 1m for 1s`, `at 2m crash home for 1h` and `at 2m21s cut
+   lab home for 5ms`. A read at 2m21s asks lab just once, and fails after 10s with "no replica replied".
+   Without the slowdown, which ended 80s before, it's answered in 422ms.
+3. **A wrong clock picks the winner between two right ones, even after it retires.** Declare writers lab,
+   lund and osaka, with lab linked to the others by 15ms and 100ms. Take `clock osaka ahead 1h`, an edit
+   at osaka at 1s, `at 30s retire osaka`, `at 10m edit lund quartz thaw` and `at 10m1s edit lab quartz do
+   not thaw`. At 12m a reader at lab is handed "thaw" under wish 1, and the audit says nothing. With
+   osaka's clock right, she gets "do not thaw".
+4. **Patient readers make a day slow while a writer is down.** Add `at 1h crash site0 for 20h` to `day`,
+   and give each reader the one wish `under 1m`. That takes 9s. With `within 1h` it takes 42s, and with
+   `within 8h`, 85s, though README.md says "a few seconds".
