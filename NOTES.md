@@ -2,12 +2,7 @@
 
 ## Open questions about the spec
 
-- **May a replica leave a retired writer out of its age while it lacks some of that writer's edits?**
-  The ticket for `retire` says to leave it out from then on. But such a replica would call its notes
-  fresh with an old edit missing, which rule 2 forbids, so rule 2 is kept. The announcement also says
-  how many edits the writer made, and a replica leaves it out only while it holds them all. The cost:
-  if a site is switched off for good with an edit that nobody else has, it goes on aging everybody's
-  notes. Ending that would take a way to give the edit up, against rule 5.
+None.
 
 ## Rules that must always hold
 
