@@ -3,7 +3,7 @@
 import ./estimates { Estimate, Forecast }
 import ./millis { Millis }
 import ./reads { Outcome, Read, Source }
-import ./wishes { Evidence, Rank, satisfies }
+import ./wishes { Evidence, Rank, Wish, satisfies }
 
 // The least time between two requests to one replica, and the most that a long shot holds up
 // others.
@@ -21,7 +21,8 @@ pub type Search {
 
 // The latest request to one replica.
 type Attempt {
-  count: Size,  // of requests to it in this read
+  count: Size,        // of requests to it in this read
+  has_replied: Bool,  // to any of them
   hope: Rank?,
   is_open: Bool = true,
   fall_back_at: Millis,  // Until then, nobody else is asked in the first half of the read.
@@ -47,6 +48,7 @@ pub fn Search.asked_count(self) -> Size { @attempts.size }
 pub fn Search.note_reply(edit self, source: Source, now: Millis) -> Rank? {
   edit attempt = @attempts.get(source) else return none
   attempt.is_open = false
+  attempt.has_replied = true
   attempt.retry_at = max(attempt.retry_at, now + pause_after_reply)
   attempt.hope
 }
@@ -80,6 +82,22 @@ pub spec fn Search.has_stand_in(self, asked: Read, known: [Estimate], time: Int)
   }
 }
 
+// Whether a replica that has been measured, and has sent this read no reply, should meet `wish` if
+// it's asked as soon as any pause is over.
+spec fn Search.has_prospect_of(self, wish: Wish, asked: Read, known: [Estimate], now: Int) -> Bool {
+  any source in 0..known.size {
+    known[source].forecast() is :expected(evidence)
+      and satisfies(evidence, wish)
+      and now + evidence.delay <= asked.started_at + wish.within
+      and if @attempts.get(source) is some(attempt) {
+        not attempt.has_replied
+          and attempt.retry_at + evidence.delay <= asked.started_at + wish.within
+      } else {
+        true
+      }
+  }
+}
+
 // Call this when the read starts, after each reply, and when the wait that it last returned is
 // over.
 pub fn Search.advance(edit self, asked: Read, known: [Estimate], now: Millis) -> Progress {
@@ -107,6 +125,16 @@ pub fn Search.advance(edit self, asked: Read, known: [Estimate], now: Millis) ->
       and asked.label(now) is none
       and @has_stand_in(asked, known, now) {
     @has_stand_in(asked, known, until)
+  }
+
+  // Nor does it settle for an answer that would keep, while a higher wish has time and a prospect.
+  claim if result.next is :done(:met(delivery))
+      and asked.can_meet(asked.wishes[delivery.rank], now + 1) {
+    every rank, wish in asked.wishes {
+      if rank < delivery.rank and now < asked.started_at + wish.within {
+        not @has_prospect_of(wish, asked, known, now)
+      }
+    }
   }
 
   cutoff = asked.cutoff(now)
@@ -236,6 +264,7 @@ fn Search.note_request(edit self, choice: Choice, asked: Read, known: [Estimate]
   pause = max(short_pause, (now - asked.started_at) / 2)
   @attempts[choice.source] = Attempt {
     count: @count(choice.source) + 1,
+    has_replied: @attempts.get(choice.source)?.has_replied else false,
     hope: choice.hope,
     fall_back_at: min(due_at, patience),
     due_at,

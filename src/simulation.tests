@@ -891,3 +891,34 @@ test "readers who keep writing and reading one note never go backward, however w
     }
   }
 }
+
+type Mishap = lost | late(Amount)
+
+// Home hears no news after 3s, and says so 2ms into the read. The lab is asked then.
+test "one late or lost message doesn't cost a wish that has time left" (
+  one_way: Amount,
+  mishap: Mishap,
+  hits_reply: Bool,
+  is_steady: Bool,
+) {
+  wish = if is_steady { "steady any" } else { "under 9s" }
+  fault: Text = match mishap {
+    :lost => "cut lab home"
+    :late(extra) => "slow lab home by {10 * extra}ms"
+  }
+
+  ending = endings("""
+    writer lab
+    mirror home
+    link lab home {1 + one_way}ms
+    set jitter 0%
+    set sync 1000h
+    reader ana at home wants {wish} within 5s, any
+    at 1s edit lab quartz mounted
+    at 2s crash home for 1s
+    at 11s write ana lab quartz cracked
+    at {15_002 + (if hits_reply { 1 + one_way } else { 0 })}ms {fault} for 1ms
+    at 15s read ana quartz
+    """)
+  expect ending.starts_with("0 lab ") and ending.ends_with(" cracked")
+}
