@@ -15,8 +15,8 @@ None.
 3. If none of my wishes is met, I'm told that the read failed, and I get no notes. Every read ends
    once, no later than my longest wish allows.
 4. An answer that meets one of my wishes is never lost or downgraded while my client tries for a
-   better one, even by a fresher reply that's behind. My label is the highest wish that any reply to
-   my read meets, in whatever order they came.
+   better one, whether by asking again or by a fresher reply that's behind. My label is the highest
+   wish that any reply to my read meets, in whatever order they came.
 5. An edit that was saved is never lost, whatever crashes, and once the network works again every
    replica shows the same notes.
 6. The same scenario and seed always print the same run.
@@ -74,9 +74,14 @@ None.
 - A replica is expected to meet a steady wish whenever it's expected to meet the rest of it. Once any
   reply to a read has been behind, the site where the mark was saved counts as the quickest in that
   order, if the reader can ask it. Its timing still goes by its real estimate.
-- With an answer in hand, a client only asks replicas that it hasn't asked and expects to do better.
-  With none, it keeps trying them all, with growing pauses, until its longest wish runs out. So a
-  replica that returns late in the wait may be missed.
+- With nothing in hand, a client keeps trying all the replicas, with growing pauses, until its longest
+  wish runs out. So a replica that returns late in the wait may be missed.
+- With an answer in hand, it only asks replicas that have sent this read no reply, and that it expects
+  to meet a higher wish, in the same order and with the same pauses. One that has missed twice in a
+  row is expected to meet nothing, and one that it has never heard from to meet any wish with time left.
+- It waits through a pause if that replica, asked when the pause ends, would be expected to meet a
+  higher wish. A late reply counts meanwhile, so it waits even if the answer in hand won't last until
+  then. That answer is handed over before it lapses.
 - Once half of its longest wish has gone, a client no longer waits for one replica before it asks
   the next. So with nothing in hand, it has asked them all by then.
 - A stand-in is a replica that the client has measured, hasn't asked and expects to meet a wish. With

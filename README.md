@@ -107,6 +107,8 @@ and `write`, and carries on as a mirror. At least one writer must remain.
   have met wish 1. A longer `within` avoids that.
 - A client can't tell that a replica is behind until it replies. So give a steady wish enough time to
   ask another after that.
+- With an answer in hand, a client asks again after one late or lost message, if there's time. After
+  two misses in a row it gives up on that replica, however long the higher wish has left.
 - Of two edits to a note, one wins whole, and nobody is told of the other. The writers' clocks decide
   which, so a clock that's ahead, even within `skew`, can make the earlier edit win.
 
@@ -167,7 +169,7 @@ reads, takes a few seconds.
 
 The proofs are about the rules that one client or one replica follows, in the calls that return. They
 don't cover the simulator that makes those calls. They show that a label is the best that the replies
-support. That a client asks the right replicas, and tries for a higher wish, is only tested.
+support. That a client asks the right replicas, at the right times, is only tested.
 
 A reader's client (src/reader.stet, src/search.stet and src/reads.stet):
 
@@ -194,6 +196,9 @@ A reader's client (src/reader.stet, src/search.stet and src/reads.stet):
 - With no answer in hand, a read never waits until it's too late for every *stand-in*. That's a
   replica that it has measured, hasn't asked and expects to meet a wish. This goes by the client's
   estimates, right or wrong.
+- A read doesn't settle for an answer that would keep, while a higher wish has time left and a replica
+  that it has measured is expected to meet one, if asked when its pause is over. That leaves out the
+  replicas that have replied to this read. Keeping track of those is only tested.
 
 A replica (src/replica.stet and src/feeds.stet):
 

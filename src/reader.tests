@@ -76,6 +76,24 @@ test "a stale reply on the deadline leaves room for a fresh one, and then the ti
   }
 }
 
+test "a replica that replied to an earlier request of the read isn't asked again with an answer in hand" {
+  var reader = Reader.new(
+    [Wish { under: 1000, within: 9000 }, Wish { under: 60_000, within: 9000 }],
+    0,
+    [none, 0],
+  )
+  reader.receive_status(0, 0, 0, 4)
+  (id, actions) = reader.start("quartz", 100_000)
+  fallback = request_in(reader.answer(request_in(actions, 0), 0, 0, 100_004), 1)
+  _ = request_in(reader.wake(id, 100_254), 1)
+  _ = request_in(reader.wake(id, 101_004), 0)
+
+  // That request is lost, and a probe finds that the replica has caught up.
+  reader.receive_status(0, 101_020, 101_020, 101_024)
+  expect reader.answer(fallback, 1, 90_000, 101_030).last() is some(:finish(:met(delivery)))
+    and delivery.rank == 1
+}
+
 test "unanswered probes steer reads away from a replica" {
   var reader = informed_reader()
   reader.note_probes()

@@ -190,6 +190,13 @@ pub spec fn Read.is_highest_met(self, rank: Int, now: Int) -> Bool {
     and every higher in 0..rank { not @can_meet(@wishes[higher], now) }
 }
 
+// Whether the answer in hand will still meet `held` after `now`, when a higher wish has time left.
+pub spec fn Read.has_time_to_beat(self, held: Rank, now: Int) -> Bool {
+  held < @wishes.size
+    and @can_meet(@wishes[held], now + 1)
+    and any wish in @wishes[..held] { now < @started_at + wish.within }
+}
+
 // Returns when the read has to end, if no better answer comes: once it's too late for any wish
 // above the one in hand, and at the latest just before that one would lapse.
 pub fn Read.cutoff(self, now: Millis) -> Millis {
@@ -201,6 +208,9 @@ pub fn Read.cutoff(self, now: Millis) -> Millis {
   claim if @label(now) is none {
     every wish in @wishes { result >= @started_at + wish.within }
   }
+
+  // Nor with an answer that will keep, while there's time for a higher one.
+  claim if @label(now) is some(held) and @has_time_to_beat(held, now) { result > now }
 
   rank = @label(now) else return @last_deadline(@wishes, now)
   wish = @wishes[rank]
@@ -225,6 +235,9 @@ pub fn Read.halfway(self) -> Millis {
 }
 
 fn Read.last_deadline(self, among: [Wish], now: Millis) -> Millis {
+  claim result >= now and every wish in among { result >= @started_at + wish.within }
+  claim result == now or any wish in among { result == @started_at + wish.within }
+
   var last = now
   for wish in among { last = max(last, @started_at + wish.within) }
   last

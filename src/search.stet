@@ -82,19 +82,25 @@ pub spec fn Search.has_stand_in(self, asked: Read, known: [Estimate], time: Int)
   }
 }
 
-// Whether a replica that has been measured, and has sent this read no reply, should meet `wish` if
-// it's asked as soon as any pause is over.
-spec fn Search.has_prospect_of(self, wish: Wish, asked: Read, known: [Estimate], now: Int) -> Bool {
-  any source in 0..known.size {
-    known[source].forecast() is :expected(evidence)
+// Whether a replica that has been measured should meet a wish above `held`, if it's asked at
+// `time`.
+spec fn should_beat(held: Rank, asked: Read, forecast: Forecast, time: Int) -> Bool {
+  forecast is :expected(evidence) and any rank, wish in asked.wishes {
+    rank < held
       and satisfies(evidence, wish)
-      and now + evidence.delay <= asked.started_at + wish.within
-      and if @attempts.get(source) is some(attempt) {
-        not attempt.has_replied
-          and attempt.retry_at + evidence.delay <= asked.started_at + wish.within
-      } else {
-        true
-      }
+      and time + evidence.delay <= asked.started_at + wish.within
+  }
+}
+
+// Whether a replica that has sent this read no reply should meet a wish above `held`, if it's asked
+// as soon as any pause is over.
+spec fn Search.has_prospect(self, held: Rank, asked: Read, known: [Estimate], now: Int) -> Bool {
+  any source in 0..known.size {
+    match @attempts.get(source) {
+      some(attempt) => not attempt.has_replied
+        and should_beat(held, asked, known[source].forecast(), max(now, attempt.retry_at))
+      none => should_beat(held, asked, known[source].forecast(), now)
+    }
   }
 }
 
@@ -128,13 +134,10 @@ pub fn Search.advance(edit self, asked: Read, known: [Estimate], now: Millis) ->
   }
 
   // Nor does it settle for an answer that would keep, while a higher wish has time and a prospect.
-  claim if result.next is :done(:met(delivery))
-      and asked.can_meet(asked.wishes[delivery.rank], now + 1) {
-    every rank, wish in asked.wishes {
-      if rank < delivery.rank and now < asked.started_at + wish.within {
-        not @has_prospect_of(wish, asked, known, now)
-      }
-    }
+  claim if result.next is :done(_)
+      and asked.label(now) is some(held)
+      and asked.has_time_to_beat(held, now) {
+    not @has_prospect(held, asked, known, now)
   }
 
   cutoff = asked.cutoff(now)
@@ -149,12 +152,31 @@ pub fn Search.advance(edit self, asked: Read, known: [Estimate], now: Millis) ->
     choices.push(choice)
   }
 
-  is_hopeful = @attempts.any((_, attempt) => attempt.is_open and is_worth_it(attempt.hope, held))
-  if held is not none and not is_hopeful { return Progress { next: :done(asked.outcome(now)) } }
+  if held is some(rank) and not @is_hopeful(asked, known, rank, now) {
+    return Progress { next: :done(asked.outcome(now)) }
+  }
 
   halfway = asked.halfway()
   latest = if now < halfway < cutoff { halfway } else { cutoff }
   Progress { choices, next: :wait(@next_timer(now, latest)) }
+}
+
+// Whether a replica that has been asked should yet do better than `held`: in the reply that's
+// awaited, or, if it has sent none, when it's asked again after its pause.
+fn Search.is_hopeful(self, asked: Read, known: [Estimate], held: Rank, now: Millis) -> Bool {
+  claim if not result {
+    every source, attempt in @attempts {
+      not (attempt.is_open and is_worth_it(attempt.hope, held))
+        and (attempt.has_replied
+          or not should_beat(held, asked, known[source].forecast(), max(now, attempt.retry_at)))
+    }
+  }
+
+  @attempts.any((source, attempt) => {
+    if attempt.is_open and is_worth_it(attempt.hope, held) { return true }
+    if attempt.has_replied { return false }
+    is_worth_it(hope_for(asked, known[source].forecast(), max(now, attempt.retry_at)), held)
+  })
 }
 
 // Returns the first time after `now` at which a request needs attention, or else `latest`.
@@ -188,6 +210,10 @@ fn is_worth_it(hope: Rank?, held: Rank?) -> Bool {
 // Returns the highest wish that a replica would probably meet if it were asked at `time`. One that
 // has never answered gets the benefit of the doubt.
 fn hope_for(asked: Read, forecast: Forecast, time: Millis) -> Rank? {
+  claim every held: Rank {
+    if should_beat(held, asked, forecast, time) { result is some(rank) and rank < held }
+  }
+
   expected = match forecast {
     :expected(evidence) => evidence
     :unknown => Evidence { age: 0, delay: 0 }
@@ -213,6 +239,13 @@ fn Search.choose(self, asked: Read, known: [Estimate], now: Millis) -> Choice? {
     now < asked.halfway() and any _, attempt in @attempts { now < attempt.fall_back_at }
   }
 
+  claim if result is none and asked.label(now) is some(held) {
+    (any _, attempt in @attempts { attempt.is_open and is_worth_it(attempt.hope, held) })
+      or every source in 0..known.size {
+        @attempts.has(source) or not should_beat(held, asked, known[source].forecast(), now)
+      }
+  }
+
   held = asked.label(now)
   is_waiting = @attempts.any(
     (_, attempt) => attempt.is_open
@@ -225,7 +258,14 @@ fn Search.choose(self, asked: Read, known: [Estimate], now: Millis) -> Choice? {
 
   var choices = List<Choice>()
   for source, estimate in known {
-    if @attempts.get(source) is some(attempt) and (held is not none or now < attempt.retry_at) {
+    invariant if choices.is_empty() and held is some(rank) {
+      every earlier in 0..source {
+        @attempts.has(earlier) or not should_beat(rank, asked, known[earlier].forecast(), now)
+      }
+    }
+
+    if @attempts.get(source) is some(attempt)
+        and (now < attempt.retry_at or (attempt.has_replied and held is not none)) {
       continue
     }
 

@@ -21,7 +21,7 @@ const too_far = Behavior { delay: 900, lag: 2000 }
 const dead = Behavior { delay: 0, lag: 0, is_dead: true }
 
 // Runs a read from time 0, by a reader that last saw the replicas act as in `believed`. Returns
-// each request as "source@time", and then the outcome.
+// each request as "source@time", and then the outcome. Its estimates never change, even on a miss.
 fn story(ranked: [Wish], believed: [Behavior], actual: [Behavior]) -> Text {
   known = believed.map(seen => {
     var estimate = Estimate.new()
@@ -128,10 +128,30 @@ test "the time that's already spent counts against a fallback" {
     == "0@0 wish 1 from 0@4"
 }
 
-test "with an answer in hand, nobody is asked twice" {
+test "with an answer in hand, only a replica that hasn't replied is asked again" {
   // The far replica is overdue after 1810ms, which is long after the near one's pause.
   patient = [Wish { under: 60_000, within: 5000 }, any_notes]
-  expect story(patient, [near, too_far], [near_but_stale, dead]) == "0@0 1@4 wish 1 from 0@1814"
+  expect story(patient, [near, too_far], [near_but_stale, dead])
+    == "0@0 1@4 1@1814 1@3624 wish 1 from 0@5000"
+}
+
+// The second replica is overdue after 22ms, and its pause ends after 104ms.
+test "with an answer in hand, a read waits through a pause only if asking then would be in time" {
+  (within, ending) = each((107, "wish 1 from 0@22"), (108, "wish 0 from 1@54"))
+  late = Behavior { delay: 50, lag: 2000 }
+  expect story([Wish { ..fresh, within }, any_notes], [near, near], [near_but_stale, late])
+    == "0@0 1@4 {ending}"
+}
+
+test "a pause is cut short when the answer in hand would lapse" {
+  expect story([fresh, Wish { under: none, within: 60 }], [near, near], [near_but_stale, dead])
+    == "0@0 1@4 wish 1 from 0@60"
+}
+
+test "with an answer in hand, a replica that hasn't been asked comes before a second try" {
+  believed = [near, Behavior { delay: 100, lag: 2000 }, far]
+  expect story([fresh, any_notes], believed, [near_but_stale, dead, far])
+    == "0@0 1@4 2@214 wish 0 from 2@414"
 }
 
 test "with an answer in hand, nobody is asked who should do no better" {
@@ -178,7 +198,7 @@ test "a stand-in with no margin isn't hurried, if its turn comes in time anyway"
   expect story(fresh_or_any_within(118), [near, slower], [dead, slower])
     == "0@0 1@18 wish 1 from 1@118"
   expect story(fresh_or_any_within(117), [near, slower], [dead, slower])
-    == "0@0 1@0 wish 1 from 1@100"
+    == "0@0 1@0 0@100 wish 1 from 1@117"
 
   // The read is halfway through after 100ms.
   quick = [Wish { under: 60_000, within: 200 }, Wish { under: none, within: 200 }]

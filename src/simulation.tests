@@ -183,9 +183,9 @@ test "a stand-in that a probe finds during a read is asked in time" {
   expect endings(text) == "1 home {within} mounted"
 }
 
-// The lab is silent, home is behind, and the cloud has her edit. NOTES.md asks about this.
+// The lab is silent, home is behind, and the cloud has her edit.
 test "a stand-in is relied on to be steady, so only a longer wish leaves time for the mark's site" {
-  (within, ending) = each((150, "failed 5000"), (1000, "1 cloud 812 cracked"))
+  (within, ending) = each((150, "failed 5000"), (1000, "1 cloud 1000 cracked"))
   text = """
     mirror home
     writer lab
