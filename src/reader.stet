@@ -172,16 +172,8 @@ pub fn Reader.receive(edit self, request: Request, sent: Reply, now: Millis) -> 
     }
   }
 
-  // Nor does a reply rule out a wish on its deadline, when another that's just as early may meet
-  // it.
-  claim if (old @pending).get(request.id) is some(pending)
-      and result.last() is some(:finish(outcome)) {
-    every rank, wish in @wishes {
-      if now == pending.asked.started_at + wish.within {
-        outcome is :met(delivery) and delivery.rank <= rank
-      }
-    }
-  }
+  // Nor does a reply end a read below its first wish, as another that's just as early may do better.
+  claim if result.last() is some(:finish(outcome)) { outcome is :met(delivery) and delivery.rank == 0 }
 
   reply = sent.credible_part(now, @skew)
   @receive_status(reply.source, request.asked_at, reply.answer.as_of, now)

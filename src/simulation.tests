@@ -490,8 +490,8 @@ fn World.check_ages(self, made: [List<Edit>], retired: Set<SiteId>) {
   }
 }
 
-// A reply that reached a reader while its read was open, whatever the client then did with it.
-data Arrival { at: Millis, reply: Reply }
+// A reply that reached a reader, whatever the client then did with it.
+data Arrival { at: Millis, reply: Reply, was_read_open: Bool }
 
 data Watched { entries: List<Entry>, arrivals: Map<(ReaderId, ReadId), List<Arrival>> }
 
@@ -510,9 +510,9 @@ fn watch(plan: Scenario, seed: u64) -> Watched {
       if disks[site].save_tick_at is some(last) { expect now == last + plan.settings.save }
       disks[site].save_tick_at = now
       if now >= disks[site].down_until { disks[site].saved = world.holdings(site) }
-    } else if next.event is :reach_reader(id, :answer(request, reply))
-        and world.open_reads.has((id, request.id)) {
-      arrivals.get_or_insert((id, request.id), []).push(Arrival { at: now, reply })
+    } else if next.event is :reach_reader(id, :answer(request, reply)) {
+      was_read_open = world.open_reads.has((id, request.id))
+      arrivals.get_or_insert((id, request.id), []).push(Arrival { at: now, reply, was_read_open })
     }
 
     told = entries.size
@@ -655,7 +655,13 @@ fn check_read(plan: Scenario, watched: Watched, began: Entry, is_within_skew: Bo
     []
   }
 
-  check_replies(plan, watched.arrivals.get((id, read_id)) else [], seen, began, ended)
+  // Only a read that met its first wish may end before its last millisecond does.
+  is_best = ending is :met(_, delivery, _) and delivery.rank == 0
+  arrivals = (watched.arrivals.get((id, read_id)) else []).filter(
+    arrival => arrival.was_read_open or (arrival.at == ended_at and not is_best)
+  )
+
+  check_replies(plan, arrivals, seen, began, ended)
 
   delay = ended_at - began.at
   longest = ranked.map(wish => wish.within).max() else 0
@@ -921,4 +927,35 @@ test "one late or lost message doesn't cost a wish that has time left" (
     at 15s read ana quartz
     """)
   expect ending.starts_with("0 lab ") and ending.ends_with(" cracked")
+}
+
+type Spare = Int where 0 <= it <= 2
+
+// Each reader's own replica goes down in turn, and her wishes have just time for the two beside it.
+test "every promise is kept when replies come in the same millisecond" (
+  drawn: DrawnWishes,
+  spares: [Spare; 3],
+  offsets: [Offset; 8],
+  script: DrawnScript,
+  seed: u64,
+) {
+  var plan = ring(drawn, offsets)
+  plan.settings.jitter = 0
+  for _, edit delay in plan.links { delay = 100 }
+  for edit person in plan.readers {
+    for rank, edit wish in person.wishes { wish.within = 200 + spares[rank] }
+    person.wishes.insert(0, Wish { under: 2500, within: 205, is_steady: true })
+  }
+
+  _ = add_script(edit plan, script)
+  for id in 0..4 {
+    at = 5000 + 10_000 * id
+    repeat = Repeat { period: 900, last: at + 9000 }
+    plan.script.push(Cue { at, deed: :crash(id, 9000) })
+    plan.script.push(Cue { at, repeat, deed: :write((id + 1) % 3, "quartz", "by reader{id}", id) })
+    plan.script.push(Cue { at, repeat, deed: :look_up(id, "quartz") })
+  }
+
+  watched = watch(plan, seed)
+  for entry in watched.entries { check_read(plan, watched, entry) }
 }
