@@ -16,7 +16,8 @@ None.
    once, no later than my longest wish allows.
 4. An answer that meets one of my wishes is never lost or downgraded while my client tries for a
    better one, whether by asking again or by a fresher reply that's behind. My label is the highest
-   wish that any reply to my read meets, in whatever order they came.
+   wish met by any reply that reached me by the end of my read's last millisecond, in whatever order
+   they came.
 5. An edit that was saved is never lost, whatever crashes, and once the network works again every
    replica shows the same notes.
 6. The same scenario and seed always print the same run.
@@ -54,6 +55,8 @@ None.
 - Of the replies that meet the label's wish, the freshest is handed over, and any known age beats an
   unknown one. Of two of unknown age, one with a note beats one without. Otherwise it's the first.
   A failed read tells of the freshest of all its replies.
+- A read ends on the first reply that meets wish 1. Any other ending waits for the rest of that
+  millisecond's replies, and then the read looks at the estimates again.
 - Of two edits to a note, the later by its writer's clock wins, and a tie goes to the writer that
   was declared later. But an edit always beats the note that its own site was showing, and if
   that note's time wasn't earlier, the edit counts as made 1ms after it.

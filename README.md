@@ -189,8 +189,8 @@ A reader's client (src/reader.stet, src/search.stet and src/reads.stet):
   with no steady wish, no reply is behind.
 - A read that hasn't ended always has a timer set. That's due no later than its longest wish allows,
   and before the answer in hand would lose its label. A read that has ended stays ended.
-- A reply that comes just on a wish's deadline never makes the read give up on that wish, so other
-  replies in the same millisecond still count.
+- A reply only ever ends a read with its first wish. Any other ending is left to a timer. That the
+  timer comes after the other replies of its millisecond, so that they count too, is only tested.
 - With no answer in hand, a read plans to wait into the second half of its longest wish only once it
   has asked every replica, and then only until one is due another try.
 - With no answer in hand, a read never waits until it's too late for every *stand-in*. That's a

@@ -72,11 +72,13 @@ spec fn Reader.has_advanced(self, id: ReadId, asked: Read, actions: [Action], no
 }
 
 // Whether `actions` leave the read `id`, which stands at `asked`, to a timer that's due at once.
-// That's only allowed on a wish's deadline.
+// That's not allowed once it can meet its first wish.
 spec fn Reader.has_deferred(self, id: ReadId, asked: Read, actions: [Action], now: Int) -> Bool {
-  (any wish in asked.wishes { now == asked.started_at + wish.within })
+  not asked.is_highest_met(0, now)
     and actions.last() == :wake_at(now)
-    and (every i in 0..actions.size - 1 { actions[i] is :note_disappointment(_, _, _) })
+    and (every i in 0..actions.size - 1 {
+      actions[i] is :note_disappointment(_, _, _) | :note_overdue(_)
+    })
     and @pending.get(id) is some(pending)
     and pending.asked == asked
     and pending.wake_at == now
@@ -172,8 +174,11 @@ pub fn Reader.receive(edit self, request: Request, sent: Reply, now: Millis) -> 
     }
   }
 
-  // Nor does a reply end a read below its first wish, as another that's just as early may do better.
-  claim if result.last() is some(:finish(outcome)) { outcome is :met(delivery) and delivery.rank == 0 }
+  // Nor does a reply end a read below its first wish, as another that's just as early may do
+  // better.
+  claim if result.last() is some(:finish(outcome)) {
+    outcome is :met(delivery) and delivery.rank == 0
+  }
 
   reply = sent.credible_part(now, @skew)
   @receive_status(reply.source, request.asked_at, reply.answer.as_of, now)
@@ -189,16 +194,17 @@ pub fn Reader.receive(edit self, request: Request, sent: Reply, now: Millis) -> 
     actions.push(:note_disappointment(reply.source, evidence, rank))
   }
 
-  // A better reply may still come in this millisecond, so leave the next step to a timer.
+  // Another reply in this millisecond may still meet that wish, so don't look for a lower one yet.
   if pending.asked.is_on_deadline(now) {
     pending.wake_at = now
     return actions + [:wake_at(now)]
   }
 
-  actions + @advance(request.id, now)
+  actions + @advance(request.id, now, may_hear_more: true)
 }
 
-// Timers are never canceled, so this ignores one that a reply has overtaken.
+// Call this after all the replies of its millisecond. Timers are never canceled, so this ignores
+// one that a reply has overtaken.
 pub fn Reader.wake(edit self, id: ReadId, now: Millis) -> List<Action> {
   claim if (old @pending).get(id) is some(pending) and now >= pending.wake_at {
     @has_advanced(id, pending.asked, result, now)
@@ -263,8 +269,13 @@ pub fn Reader.review_timer(edit self, id: ReadId, now: Millis) -> List<Action> {
   [:wake_at(now)]
 }
 
-fn Reader.advance(edit self, id: ReadId, now: Millis) -> List<Action> {
-  claim (old @pending).get(id) is some(pending) and @has_advanced(id, pending.asked, result, now)
+// If the read `may_hear_more` in this millisecond, an ending below its first wish is left to a
+// timer.
+fn Reader.advance(edit self, id: ReadId, now: Millis, may_hear_more: Bool = false) -> List<Action> {
+  claim (old @pending).get(id) is some(pending)
+    and (@has_advanced(id, pending.asked, result, now)
+      or (may_hear_more and @has_deferred(id, pending.asked, result, now)))
+  claim if may_hear_more and result.last() is some(:finish(outcome)) { is_first_wish(outcome) }
   claim @has_same_reads_as(old self, except: id) and @last_id == old @last_id
   claim @has_marked(old self, note_handed_over(result))
 
@@ -287,6 +298,10 @@ fn Reader.advance(edit self, id: ReadId, now: Millis) -> List<Action> {
       pending.wake_at = until
       actions.push(:wake_at(until))
     }
+    :done(outcome) if may_hear_more and not is_first_wish(outcome) => {
+      pending.wake_at = now
+      actions.push(:wake_at(now))
+    }
     :done(outcome) => {
       _ = @pending.swap_remove(id)
       if outcome is :met(delivery) and delivery.note is some(note) {
@@ -299,6 +314,8 @@ fn Reader.advance(edit self, id: ReadId, now: Millis) -> List<Action> {
 
   actions
 }
+
+fn is_first_wish(outcome: Outcome) -> Bool { outcome is :met(delivery) and delivery.rank == 0 }
 
 // Whether the mark is at least as good as `seen`. That's so from when a note is saved or handed
 // over, as no mark is lowered.

@@ -90,8 +90,8 @@ test "a replica that replied to an earlier request of the read isn't asked again
 
   // That request is lost, and a probe finds that the replica has caught up.
   reader.receive_status(0, 101_020, 101_020, 101_024)
-  expect reader.answer(fallback, 1, 90_000, 101_030).last() is some(:finish(:met(delivery)))
-    and delivery.rank == 1
+  expect reader.answer(fallback, 1, 90_000, 101_030).last() == :wake_at(101_030)
+  expect reader.wake(id, 101_030) is [:finish(:met(delivery))] and delivery.rank == 1
 }
 
 test "unanswered probes steer reads away from a replica" {

@@ -107,7 +107,10 @@ spec fn Search.has_prospect(self, held: Rank, asked: Read, known: [Estimate], no
 // Call this when the read starts, after each reply, and when the wait that it last returned is
 // over.
 pub fn Search.advance(edit self, asked: Read, known: [Estimate], now: Millis) -> Progress {
-  claim if result.next is :done(outcome) { outcome == asked.outcome(now) }
+  claim if result.next is :done(outcome) {
+    outcome == asked.outcome(now) and result.choices.is_empty()
+  }
+
   claim if result.next is :wait(until) { now < until <= asked.cutoff(now) }
   claim if result.next is :done(outcome) { asked.is_told_truly(outcome, now) }
   claim if result.next is :wait(until) { asked.may_wait(now, until) }
