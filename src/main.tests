@@ -1190,3 +1190,37 @@ test "a reply that's about to be too old doesn't shut out a better one" with sce
     audit: 0 of 1 labels false
     """)
 }
+
+test "a replica that was down for a save makes it up after its first news" with scenarios {
+  scenario = """
+    writer lab
+    mirror home
+    link lab home 100ms
+    set jitter 0%
+    set sync 24h
+    reader ana at home wants any within 50ms
+    at 1s edit lab quartz mounted
+    at 2s crash home for 30s
+    at 32201ms crash home for 1s
+    at 33s cut lab home for 1h
+    at 41s read ana quartz
+    """
+  expect_timeline(scenario, """
+    00:01.000  lab        saves quartz: "mounted"
+    00:02.000  home       crashes for 30s
+    00:32.000  home       restarts from its last save
+    00:32.201  home       crashes for 1s
+    00:33.000  network    cuts the link between lab and home for 1h
+    00:33.201  home       restarts from its last save
+    00:41.000  ana #1     reads quartz
+    00:41.000  ana #1       asks home, expecting wish 1 (age 7.902s, delay 2ms)
+    00:41.002  ana #1     MET wish 1, any notes within 50ms, from home (age 8.902s, delay 2ms): "mounted"
+
+    reader  promise met               reads  slowest
+    ana     1. any notes within 50ms      1      2ms
+    ana     none: the read failed         0        -
+
+    network: 2 of 21 messages lost
+    audit: 0 of 1 labels false
+    """)
+}
