@@ -82,6 +82,21 @@ test "the news that the timer saved outlasts a crash, and then a second one" {
     == "0 home 2 mounted"
 }
 
+// Home only pulls news as it restarts, and hears it 200ms later.
+test "a missed save is made up once, even after another crash before the news" {
+  lines = """
+    set sync 24h
+    at 2s crash home for 30s
+    at 32.1s crash home for 200ms
+    at 32.6s edit lab quartz cracked
+    at 32.6s crash home for 1ms
+    at 33s cut lab home for 1h
+    at 33s crash home for 1ms
+    at 41s read ana quartz
+    """
+  expect endings_after(lines) == "0 home 2 mounted"
+}
+
 test "an edit outlasts a crash in the same instant, though nobody else had heard of it" {
   lines = """
     set save 1000h
@@ -452,7 +467,12 @@ fn add_script(edit plan: Scenario, script: DrawnScript) -> Millis {
 data Holding { count: Size = 0, through: Millis? = none }
 
 // What a site should have on its disk, worked out from the events alone.
-data Disk { saved: List<Holding>, save_tick_at: Millis? = none, down_until: Millis = 0 }
+data Disk {
+  saved: List<Holding>,
+  save_tick_at: Millis? = none,
+  down_until: Millis = 0,
+  has_missed_save: Bool = false,
+}
 
 fn World.holdings(self, site: SiteId) -> List<Holding> {
   @servers[site].replica.feeds.map(feed => Holding {
@@ -509,7 +529,11 @@ fn watch(plan: Scenario, seed: u64) -> Watched {
     if next.event is :save_timer(site) {
       if disks[site].save_tick_at is some(last) { expect now == last + plan.settings.save }
       disks[site].save_tick_at = now
-      if now >= disks[site].down_until { disks[site].saved = world.holdings(site) }
+      if now >= disks[site].down_until {
+        disks[site].saved = world.holdings(site)
+      } else {
+        disks[site].has_missed_save = true
+      }
     } else if next.event is :reach_reader(id, :answer(request, reply)) {
       was_read_open = world.open_reads.has((id, request.id))
       arrivals.get_or_insert((id, request.id), []).push(Arrival { at: now, reply, was_read_open })
@@ -517,6 +541,13 @@ fn watch(plan: Scenario, seed: u64) -> Watched {
 
     told = entries.size
     world.step(entry => entries.push(entry))
+    if next.event is :reach_replica(site, :news(_))
+        and now >= disks[site].down_until
+        and disks[site].has_missed_save {
+      disks[site].saved = world.holdings(site)
+      disks[site].has_missed_save = false
+    }
+
     for entry in entries[told..] {
       if entry.what is :crashed(site, length) {
         disks[site].down_until = max(disks[site].down_until, now + length)
@@ -958,4 +989,24 @@ test "every promise is kept when replies come in the same millisecond" (
 
   watched = watch(plan, seed)
   for entry in watched.entries { check_read(plan, watched, entry) }
+}
+
+type Downtime = Int where 1 <= it <= 6900
+
+test "a replica whose crashes keep step with its saves holds just what it should have saved" (
+  drawn: DrawnWishes,
+  script: DrawnScript,
+  site: Place,
+  downtime: Downtime,
+  seed: u64,
+) {
+  var plan = ring(drawn, [0; 8])
+  last = add_script(edit plan, script) + 30_000
+  plan.script.push(Cue {
+    at: 0,
+    repeat: Repeat { period: plan.settings.save, last },
+    deed: :crash(site, downtime),
+  })
+
+  _ = watch(plan, seed)
 }
