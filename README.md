@@ -155,7 +155,7 @@ A WISH is `under TIME` or `any`, which may be followed by `within TIME`. Without
 | Setting | Default | Meaning |
 |-|-|-|
 | `sync` | 5s | How often a replica pulls news from those linked to it |
-| `save` | 30s | How often it saves that news. A crash loses the rest |
+| `save` | 30s | How often it saves that news. A crash loses the rest. If it's down for a save, it saves after its next news |
 | `probe` | 10s | How often a reader measures each replica |
 | `patience` | 10s | The delay of a wish that has no `within` |
 | `skew` | 0s | How far apart readers assume that two clocks may be |
