@@ -51,5 +51,13 @@ test "$(grep -c -e '  MET wish' -e '  FAILED after' out)" = 207360
 test "$(grep -c 'has retired, so' out)" = 25920
 grep -q '^1439:.*MET wish 1' out
 
+# One very slow link has hours of news on its way at once. That takes a few seconds too.
+{
+  cat day
+  echo "at 1h slow site0 site1 by 3h for 20h"
+} > very-slow
+timeout 25 "$PROGRAM" very-slow --quiet > out
+grep -q '^audit: 0 of 207,360 labels false$' out
+
 # The built-in scenario needs no file.
 "$PROGRAM" --quiet | grep -q '^audit: 0 of 9 labels false$'
