@@ -153,6 +153,9 @@ pub fn Feed.batch_after(self, count: Size) -> Batch {
 
   claim result.is_rest_of(self, count)
 
+  // A pull that comes hours late asks for hours of edits, so they mustn't be copied.
+  claim never allocates
+
   first = min(count, @edits.size)
   Batch { first, edits: copy @edits[first..], through: @through }
 }

@@ -1010,3 +1010,23 @@ test "a replica whose crashes keep step with its saves holds just what it should
 
   _ = watch(plan, seed)
 }
+
+// A test has a limit on its time, which copying the edits for every late pull would break.
+test "news costs no more for being a long time on its way" {
+  trouble = each(
+    "link lab home 5m",
+    "link lab home 100ms\nat 1s slow lab home by 5m for 1h",
+    "link lab home 5m\nset duplicates 100%\nset jitter 100%",
+    "link lab home 100ms\nat 1s slow lab home by 5m for 1h\nset save 1000h\nat 10m crash home for 1s",
+  )
+  text = """
+    writer lab
+    mirror home
+    {trouble}
+    set sync 500ms
+    reader ana at lab wants any
+    every 50ms from 0s to 1h edit lab quartz measured
+    at 1h read ana quartz
+    """
+  expect endings(text) == "0 lab 2 measured"
+}
