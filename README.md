@@ -241,6 +241,8 @@ backward:
   and that all sites agree once the trouble is over. src/simulation.tests checks these on generated
   scripts of losses, crashes, slow links and wrong clocks. It judges each read by the replies that
   reached it and the edits that were really made.
+- That the simulator keeps each writer's edits in order. News on its way only refers to those, and
+  given that, it's proved to arrive as it was sent (src/parcels.stet).
 - That the simulator gives a reader's mark to the writer, tells her client what was saved, and leaves
   marks alone in a crash or a refused write. The generated scripts judge each steady label and each
   write by all that its reader had saved or been handed.

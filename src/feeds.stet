@@ -25,7 +25,7 @@ pub fn Edit.beats(self, other: Edit) -> Bool {
 
 // A writer's edits from position `first` on. Together with the earlier ones, they include all that
 // it made before its clock read `through`.
-pub data Batch { first: Size, edits: List<Edit>, through: Millis? }
+pub data Batch { first: Size, edits: [Edit], through: Millis? }
 
 pub type Feed {
   pub readonly edits: List<Edit> = [],
@@ -157,7 +157,7 @@ pub fn Feed.batch_after(self, count: Size) -> Batch {
   claim never allocates
 
   first = min(count, @edits.size)
-  Batch { first, edits: copy @edits[first..], through: @through }
+  Batch { first, edits: @edits[first..], through: @through }
 }
 
 // Batches may be lost, repeated or reordered. One that would leave a gap is ignored, along with its

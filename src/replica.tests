@@ -1,3 +1,5 @@
+import ./parcels { Parcel }
+
 fn Replica.pull_from(edit self, edit peer: Replica, now: Millis) {
   peer.vouch(now)
   @hear(peer.news_after(@counts()))
@@ -132,7 +134,7 @@ type Step =
 
 test "whatever is lost, repeated or crashes, answers are as fresh as they say" (steps: List<Step>) {
   var replicas: List<Replica> = [Replica.new(2, 0), Replica.new(2, 1), Replica.new(2, none)]
-  var made = List<Edit>(), in_the_air = List<(Site, List<Batch>)>()
+  var made = List<Edit>(), in_the_air = List<(Site, List<Parcel>)>()
   for site in 0..3 { pull_from_all(edit replicas, site, 0) }
 
   for now, step in steps {
@@ -143,11 +145,13 @@ test "whatever is lost, repeated or crashes, answers are as fresh as they say" (
       }
       :send(from, to) => {
         replicas[from].vouch(now)
-        in_the_air.push((to, replicas[from].news_after(replicas[to].counts())))
+        news = replicas[from].news_after(replicas[to].counts()).map(batch => Parcel(batch))
+        in_the_air.push((to, news))
       }
       :deliver(choice) => if not in_the_air.is_empty() {
         (to, news) = in_the_air[Int(choice) % in_the_air.size]
-        replicas[to].hear(news)
+        histories = List.filled_by(2, writer => made.filter(change => change.writer == writer))
+        replicas[to].hear(List.filled_by(2, writer => news[writer].open(histories[writer])))
       }
       :save(site) => replicas[site].save()
       :crash(site) => replicas[site].crash()

@@ -2,10 +2,11 @@
 // true time. Each node is told what its own clock says.
 import random
 import ./audit { Audit, Standing }
-import ./feeds { Batch }
+import ./feeds { Edit }
 import ./journal { Entry, Happening, ReadStep, Traffic }
 import ./millis { Millis }
 import ./network { Network }
+import ./parcels { Parcel }
 import ./reader { Action, ReadId, Reader, Request }
 import ./reads { Outcome, Reply, Source }
 import ./replica { Replica }
@@ -13,7 +14,7 @@ import ./scenario { Deed, ReaderId, Scenario, SiteId }
 
 type ToReplica =
   | pull(from: SiteId, counts: List<Size>)
-  | news(List<Batch>)
+  | news(List<Parcel>)
   | probe(ReaderId, Source, asked_at: Millis)
   | query(ReaderId, Source, Request)
 
@@ -60,6 +61,7 @@ type World {
   servers: List<Server> = [],
   clients: List<Client> = [],
   network: Network,
+  histories: List<List<Edit>>,  // each writer's edits so far, which parcels refer to
   audit: Audit = Audit.new(),
   now: Millis = 0,
   agenda: Heap<Scheduled> = Heap(),
@@ -89,12 +91,13 @@ fn World.step<E>(edit self, tell: fn(Entry) fails E) {
 
 fn World.new(plan: Scenario, seed: u64) -> World {
   network = Network.new(plan, random.stream(seed, 0))
-  var world = World { plan, network, cues_left: plan.script.size }
+  writer_count = plan.sites.count(site => site.is_writer)
+  histories = List.filled(writer_count, List<Edit>())
+  var world = World { plan, network, histories, cues_left: plan.script.size }
   for index, cue in plan.script { world.schedule(cue.at, :cue(index)) }
 
   // Each site's timers start at a random point, so that the sites don't act in lockstep.
   var phases = random.stream(seed, 1)
-  writer_count = plan.sites.count(site => site.is_writer)
   for id, site in plan.sites {
     own = if site.is_writer { Size(plan.sites[..id].count(other => other.is_writer)) } else { none }
     world.servers.push(Server {
@@ -203,6 +206,7 @@ fn World.perform(edit self, deed: Deed) {
         @audit.record_seen(id, change)
       }
 
+      @histories[change.writer].push(change)
       @audit.record(change, @now)
       @tell(:edited(site, change, author))
     }
@@ -248,9 +252,11 @@ fn World.serve(edit self, site: SiteId, message: ToReplica) {
   edit server = @servers[site].replica
   server.vouch(clock)
   match message {
-    :pull(from, counts) => @send_to_replica(site, from, :news(server.news_after(counts)))
+    :pull(from, counts) => {
+      @send_to_replica(site, from, :news(server.news_after(counts).map(batch => Parcel(batch))))
+    }
     :news(news) => {
-      server.hear(news)
+      server.hear(List.filled_by(news.size, writer => news[writer].open(@histories[writer])))
       if @servers[site].owes_save {
         server.save()
         @servers[site].owes_save = false
