@@ -59,5 +59,13 @@ grep -q '^1439:.*MET wish 1' out
 timeout 25 "$PROGRAM" very-slow --quiet > out
 grep -q '^audit: 0 of 207,360 labels false$' out
 
+# So does a link that gets steadily slower, though 86,400 slowdowns overlap by the end.
+{
+  cat day
+  echo "every 1s from 0s to 24h slow site0 site1 by 1ms for 24h"
+} > slowing
+timeout 25 "$PROGRAM" slowing --quiet > out
+grep -q '^audit: 0 of 207,360 labels false$' out
+
 # The built-in scenario needs no file.
 "$PROGRAM" --quiet | grep -q '^audit: 0 of 9 labels false$'
