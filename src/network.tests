@@ -50,3 +50,58 @@ test "a scripted loss takes about its share of the messages" {
   for _ in 0..2000 { _ = network.send(0, 1, 0) }
   expect 520 < network.lost < 680
 }
+
+// A test has a limit on its work, which going through the faults for every message would break.
+test "a message takes no longer to send as cuts and slowdowns pile up, on its link or another" {
+  link = each(Link(0, 1), Link(0, 2))
+  fault = each(Fault.slow(link, 1), Fault.cut(link))
+  length = each(100_000, 1_000_000)
+  var network = network_with("set jitter 0%")
+  for now in 0..200_000 {
+    network.disturb(fault, now + length)
+    arrivals = network.send(0, 1, now)
+    if link != Link(0, 1) {
+      expect arrivals == [now + 100]
+    } else if fault is :cut(_) {
+      expect arrivals.is_empty()
+    } else {
+      expect arrivals == [now + 100 + min(now + 1, length)]
+    }
+  }
+}
+
+type Peer = Int where 1 <= it <= 2
+type Length = Int where 1 <= it <= 20
+type Step = cut(Peer, Length) | slow(Peer, Length, Length) | lose_all(Length) | wait(Length)
+
+test "each message meets just the faults that last as it's sent, in whatever order they end" (
+  steps: List<Step>,
+) {
+  var network = network_with("set jitter 0%"), now = 0, faults = List<(Fault, Millis)>()
+  for step in steps {
+    told = faults.size
+    match step {
+      :cut(peer, length) => faults.push((:cut(Link(0, peer)), now + length))
+      :slow(peer, extra, length) => faults.push((:slow(Link(0, peer), extra), now + length))
+      :lose_all(length) => faults.push((:lose(100), now + length))
+      :wait(length) => now += length
+    }
+
+    for (fault, until) in faults[told..] { network.disturb(fault, until) }
+    lasting = faults.filter(((_, until)) => now < until).map(((fault, _)) => fault)
+    for (link, delay) in [(Link(0, 1), 100), (Link(0, 2), 10)] {
+      arrivals = network.send(link.high, link.low, now)
+      if lasting.has(:cut(link)) or lasting.has(:lose(100)) {
+        expect arrivals.is_empty()
+      } else {
+        added = lasting.sum(fault => if fault is :slow(slowed, extra) and slowed == link {
+          extra
+        } else {
+          0
+        })
+
+        expect arrivals == [now + delay + added]
+      }
+    }
+  }
+}
