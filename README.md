@@ -163,7 +163,8 @@ A WISH is `under TIME` or `any`, which may be followed by `within TIME`. Without
 | `jitter` | 20% | How much longer than its link's delay a message may take |
 
 The time that a run takes grows with the time that it simulates. A day at twelve sites, with 200,000
-reads, takes a few seconds.
+reads, takes a few seconds, however slow its links get. It can take minutes if thousands of `lose`
+actions overlap, or if a replica keeps crashing before it has saved any news.
 
 ## What's proved
 
@@ -237,7 +238,7 @@ backward:
 ## What's only tested
 
 - That the simulator connects the nodes properly: it delivers each reply, wakes each read on time,
-  saves on time, and makes a crash forget the rest. Also that a client asks for the right sample,
+  saves on time, makes up a missed save, and makes a crash forget the rest. Also that a client asks for the right sample,
   and that all sites agree once the trouble is over. src/simulation.tests checks these on generated
   scripts of losses, crashes, slow links and wrong clocks. It judges each read by the replies that
   reached it and the edits that were really made.
@@ -255,7 +256,7 @@ backward:
   choice when the other estimates are right and no stand-in is behind or lacks both age and note.
 - That a probe's impossible age counts as unknown, and that a stand-in which a probe finds is passed
   on to the reads that are waiting.
-- That crashes don't get slower as edits pile up.
+- That crashes don't get slower as edits pile up, nor messages as cuts, slowdowns or late news do.
 - That the same scenario and seed give the same run.
 - The scenario's syntax, the network, the audit and what's printed.
 
