@@ -163,7 +163,7 @@ A WISH is `under TIME` or `any`, which may be followed by `within TIME`. Without
 | `jitter` | 20% | How much longer than its link's delay a message may take |
 
 The time that a run takes grows with the time that it simulates. A day at twelve sites, with 200,000
-reads, takes a few seconds, however slow its links get. It can take minutes if thousands of `lose`
+reads, takes a few seconds, even with very slow links. It can take minutes if thousands of `lose`
 actions overlap, or if a replica keeps crashing before it has saved any news.
 
 ## What's proved
@@ -238,10 +238,10 @@ backward:
 ## What's only tested
 
 - That the simulator connects the nodes properly: it delivers each reply, wakes each read on time,
-  saves on time, makes up a missed save, and makes a crash forget the rest. Also that a client asks for the right sample,
-  and that all sites agree once the trouble is over. src/simulation.tests checks these on generated
-  scripts of losses, crashes, slow links and wrong clocks. It judges each read by the replies that
-  reached it and the edits that were really made.
+  saves on time, makes up a missed save, and makes a crash forget the rest. Also that a client asks
+  for the right sample, and that all sites agree once the trouble is over. src/simulation.tests checks
+  these on generated scripts of losses, crashes, slow links and wrong clocks. It judges each read by
+  the replies that reached it and the edits that were really made.
 - That the simulator keeps each writer's edits in order. News on its way only refers to those, and
   given that, it's proved to arrive as it was sent (src/parcels.stet).
 - That the simulator gives a reader's mark to the writer, tells her client what was saved, and leaves

@@ -194,7 +194,7 @@ pub fn Reader.receive(edit self, request: Request, sent: Reply, now: Millis) -> 
     actions.push(:note_disappointment(reply.source, evidence, rank))
   }
 
-  // Another reply in this millisecond may still meet that wish, so don't look for a lower one yet.
+  // On a higher wish's deadline, another reply may still meet it, so ask nobody else just yet.
   if pending.asked.is_on_deadline(now) {
     pending.wake_at = now
     return actions + [:wake_at(now)]

@@ -3,7 +3,7 @@
 import ./estimates { Estimate, Forecast }
 import ./millis { Millis }
 import ./reads { Outcome, Read, Source }
-import ./wishes { Evidence, Rank, Wish, satisfies }
+import ./wishes { Evidence, Rank, satisfies }
 
 // The least time between two requests to one replica, and the most that a long shot holds up
 // others.
