@@ -163,7 +163,7 @@ A WISH is `under TIME` or `any`, which may be followed by `within TIME`. Without
 | `jitter` | 20% | How much longer than its link's delay a message may take |
 
 The time that a run takes grows with the time that it simulates. A day at twelve sites, with 200,000
-reads, takes a few seconds, even with very slow links. It can take minutes if thousands of `lose`
+reads, takes a few seconds, even with one very slow link. It can take minutes if thousands of `lose`
 actions overlap, or if a replica keeps crashing before it has saved any news.
 
 ## What's proved
