@@ -1,13 +1,5 @@
 # Notes
 
-## Open questions about the spec
-
-- **Should a save also be made up if it falls due between a restart and the first news?** Only one that
-  falls due while the replica is down is made up. But one in that gap has nothing new to keep, so a
-  replica whose crashes always put it there still keeps nothing, and a busy day takes minutes. With a
-  100ms link and a 15s crash every 30s, that's 4 of the first 1,000 seeds, such as 88. The same goes
-  for a replica whose first news always comes from a neighbor that has kept nothing either.
-
 ## Rules that must always hold
 
 1. My answer is labeled with the highest wish on my list that its evidence and my whole wait
@@ -74,8 +66,8 @@
 - A read goes by the mark as it was when it began. A reply is behind if that mark beats its note, or
   if there's a mark and it has no note. It then meets no steady wish, but can meet the others. For a
   reader with no steady wish, no reply is behind.
-- A replica that was down when a save fell due saves right after the first news that it hears once it's
-  back, even if it crashes again or has a regular save before that. Any reply to a pull is news, even
+- Only a save that falls due while the replica is down is made up. That happens right after its next
+  news, even if it crashes again or has a regular save before that. Any reply to a pull is news, even
   one that adds nothing. This prints nothing, and regular saves keep their times.
 - Only replicas crash. A site's readers and links keep working while its replica is down.
 - A message between a reader and its own site takes 1ms, and is never lost.

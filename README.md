@@ -111,6 +111,8 @@ and `write`, and carries on as a mirror. At least one writer must remain.
   two misses in a row it gives up on that replica, however long the higher wish has left.
 - Of two edits to a note, one wins whole, and nobody is told of the other. The writers' clocks decide
   which, so a clock that's ahead, even within `skew`, can make the earlier edit win.
+- A replica whose saves always fall between a restart and its first news keeps none of that news
+  through a crash. Only a save that falls due while it's down is made up.
 
 ## Writing a scenario
 
