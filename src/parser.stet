@@ -12,45 +12,55 @@ type Parser {
   built: Scenario = Scenario {},
   patience: Millis = 10_000,
   already_set: Set<Text> = Set(),
-
-  // These are by ReaderId. They become wishes at the end, when `patience` is known.
-  wanted: List<List<Wanted>> = [],
+  wanted: List<List<Wanted>> = [],  // by ReaderId
 }
 
+// A wish as it was written, which may leave its delay to `patience`.
 type Wanted { under: Millis?, within: Millis?, is_steady: Bool }
 
 pub fn parse(text: Str) -> Scenario {
   var parser = Parser {}
+  parser.read_lines(text)
+  check_writers(parser.built)
+  parser.fill_in_wishes()
+  parser.built
+}
+
+fn Parser.read_lines(edit self, text: Str) {
   for index, line in text.lines() {
     if line.is_blank() or line.trim().starts_with("#") { continue }
-    parser.statement(line.words().list()) catch problem {
+    @statement(line.words().list()) catch problem {
       fail Mistake { line: index + 1, message: problem.message }
     }
   }
+}
 
-  if not parser.built.sites.any(site => site.is_writer) {
+// No one line is to blame for these mistakes, so they're looked for once all have been read.
+fn check_writers(plan: Scenario) {
+  writer_count = plan.sites.count(site => site.is_writer)
+  if writer_count == 0 {
     fail Mistake { line: none, message: "a scenario needs at least one writer" }
   }
 
-  retiring = Set.of(parser.built.script.filter_map(cue => if cue.deed is :retire(site) {
-    site
-  } else {
-    none
-  }))
-
-  if retiring.size == parser.built.sites.count(site => site.is_writer) {
-    fail Mistake { line: none, message: "at least one writer must remain" }
+  var retiring = Set<SiteId>()
+  for cue in plan.script {
+    if cue.deed is :retire(site) { _ = retiring.add(site) }
   }
 
-  for id, wanted in parser.wanted {
-    parser.built.readers[id].wishes = wanted.map(wish => Wish {
+  if retiring.size == writer_count {
+    fail Mistake { line: none, message: "at least one writer must remain" }
+  }
+}
+
+// This comes last, as `set patience` may be below the readers that it applies to.
+fn Parser.fill_in_wishes(edit self) {
+  for id, wanted in @wanted {
+    @built.readers[id].wishes = wanted.map(wish => Wish {
       under: wish.under,
-      within: wish.within else parser.patience,
+      within: wish.within else @patience,
       is_steady: wish.is_steady,
     })
   }
-
-  parser.built
 }
 
 fn Parser.statement(edit self, words: [Str]) {
