@@ -104,10 +104,9 @@ const statement_forms: List<Text> = [
 
 fn Parser.deed(self, words: [Str]) -> Deed {
   match words {
-    ["edit", site, sample, _, ..] => :write(@writer(site), sample, words[3..].join(" "), none)
+    ["edit", site, sample, _, ..] => :site_edit(@writer(site), sample, words[3..].join(" "))
     ["write", name, site, sample, _, ..] => {
-      author = @reader(name)
-      :write(@writer(site), sample, words[4..].join(" "), author)
+      :reader_write(@reader(name), @writer(site), sample, words[4..].join(" "))
     }
     ["read", name, sample] => :look_up(@reader(name), sample)
     ["crash", name, "for", time] => :crash(@site(name), positive_length(time))

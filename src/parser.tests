@@ -51,13 +51,13 @@ test "each kind of statement is read" {
   ]
   expect parsed.links.get(Link(0, 1)) == 40 and parsed.neighbors(1) == [0]
   expect parsed.script == [
-    Cue { at: 0, deed: :write(0, "quartz", "puck #3, at 100 K", none) },
+    Cue { at: 0, deed: :site_edit(0, "quartz", "puck #3, at 100 K") },
     Cue { at: 5000, repeat: Repeat { period: 10_000, last: 60_000 }, deed: :look_up(0, "quartz") },
     Cue { at: 60_000, deed: :crash(1, 5000) },
     Cue { at: 120_000, deed: :disturb(:cut(Link(0, 1)), 6000) },
     Cue { at: 180_000, deed: :disturb(:slow(Link(0, 1), 1000), 7000) },
     Cue { at: 240_000, deed: :disturb(:lose(50), 8000) },
-    Cue { at: 300_000, deed: :write(0, "quartz", "do not thaw", 0) },
+    Cue { at: 300_000, deed: :reader_write(0, 0, "quartz", "do not thaw") },
   ]
 }
 

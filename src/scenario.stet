@@ -41,7 +41,8 @@ pub data Cue { at: Millis, repeat: Repeat? = none, deed: Deed }
 pub data Repeat { period: Millis, last: Millis }
 
 pub type Deed =
-  | write(site: SiteId, sample: Text, text: Text, author: ReaderId?)
+  | site_edit(site: SiteId, sample: Text, text: Text)
+  | reader_write(author: ReaderId, site: SiteId, sample: Text, text: Text)
   | look_up(reader: ReaderId, sample: Text)
   | crash(site: SiteId, length: Millis)
   | disturb(fault: Fault, length: Millis)

@@ -3,7 +3,7 @@
 import random
 import ./audit { Audit, Standing }
 import ./feeds { Edit }
-import ./journal { Entry, Happening, ReadStep, Traffic }
+import ./journal { Entry, Happening, ReadStep, Refusal, Traffic }
 import ./millis { Millis }
 import ./network { Network }
 import ./parcels { Parcel }
@@ -195,22 +195,8 @@ fn World.handle(edit self, event: Event) {
 
 fn World.perform(edit self, deed: Deed) {
   match deed {
-    :write(site, sample, _, _) if @servers[site].replica.has_retired() => {
-      @tell(:edit_refused(site, sample, :retired))
-    }
-    :write(site, sample, text, author) if @is_up(site) => {
-      mark = if author is some(id) { @clients[id].reader.mark(sample) } else { none }
-      change = @servers[site].replica.write(sample, text, @site_clock(site), mark)
-      if author is some(id) {
-        @clients[id].reader.note_saved(change)
-        @audit.record_seen(id, change)
-      }
-
-      @histories[change.writer].push(change)
-      @audit.record(change, @now)
-      @tell(:edited(site, change, author))
-    }
-    :write(site, sample, _, _) => @tell(:edit_refused(site, sample, :down))
+    :site_edit(site, sample, text) => @submit_edit(site, sample, text, author: none)
+    :reader_write(author, site, sample, text) => @submit_edit(site, sample, text, author)
     :look_up(id, sample) => {
       (read_id, actions) = @clients[id].reader.start(sample, @reader_clock(id))
       seen_before = @audit.best_seen(id, sample)
@@ -238,6 +224,32 @@ fn World.perform(edit self, deed: Deed) {
       @tell(:retired(site))
     }
   }
+}
+
+// Returns why a site can't save an edit now. A retired one says so even while it's down.
+fn World.refusal(self, site: SiteId) -> Refusal? {
+  if @servers[site].replica.has_retired() { return :retired }
+  if @is_up(site) { none } else { :down }
+}
+
+// Saves an edit at `site`, unless it's refused. If it has an `author`, it beats her mark, and then
+// becomes it.
+fn World.submit_edit(edit self, site: SiteId, sample: Str, text: Str, author: ReaderId?) {
+  if @refusal(site) is some(refusal) {
+    @tell(:edit_refused(site, sample, refusal))
+    return
+  }
+
+  mark = if author is some(id) { @clients[id].reader.mark(sample) } else { none }
+  change = @servers[site].replica.write(sample, text, @site_clock(site), mark)
+  if author is some(id) {
+    @clients[id].reader.note_saved(change)
+    @audit.record_seen(id, change)
+  }
+
+  @histories[change.writer].push(change)
+  @audit.record(change, @now)
+  @tell(:edited(site, change, author))
 }
 
 fn World.pull_news(edit self, site: SiteId) {

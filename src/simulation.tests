@@ -372,9 +372,9 @@ test "the audit keeps its own record of what a reader had saved or been handed w
   world.perform(:look_up(1, "quartz"))
   world.perform(:look_up(1, "quartz"))
   if each(false, true) {
-    world.perform(:write(0, "quartz", "cracked", 1))
+    world.perform(:reader_write(1, 0, "quartz", "cracked"))
   } else {
-    world.perform(:write(0, "quartz", "cracked", none))
+    world.perform(:site_edit(0, "quartz", "cracked"))
     expect world.believes(2, world.servers[0].replica.answer("quartz").note)
   }
 
@@ -443,7 +443,8 @@ fn link_after(place: Place) -> Link { Link(place, (place + 1) % 4) }
 
 fn Drawn.deed(self, at: Millis) -> Deed {
   match self {
-    :write(place, sample, author) => :write(place % 3, sample.name, "written at {at}", author)
+    :write(place, sample, none) => :site_edit(place % 3, sample.name, "written at {at}")
+    :write(place, sample, some(id)) => :reader_write(id, place % 3, sample.name, "written at {at}")
     :look_up(place, sample) => :look_up(place, sample.name)
     :crash(place, length) => :crash(place, 100 * length)
     :cut(place, length) => :disturb(:cut(link_after(place)), 100 * length)
@@ -811,7 +812,7 @@ test "every promise is kept when writers retire with edits that haven't got out"
     plan.script.push(Cue {
       at,
       repeat: Repeat { period: 1000, last: at + 100 * outage + 1000 },
-      deed: :write(site, "quartz", "by site{site}", none),
+      deed: :site_edit(site, "quartz", "by site{site}"),
     })
 
     plan.script.push(Cue { at, deed: :crash(site, 100 * outage) })
@@ -910,7 +911,7 @@ test "readers who keep writing and reading one note never go backward, however w
     })
 
     for turn in 0..2 {
-      deed: Deed = :write((id + turn) % 3, "quartz", "by reader{id}", id)
+      deed: Deed = :reader_write(id, (id + turn) % 3, "quartz", "by reader{id}")
       plan.script.push(Cue {
         at: 900 * id + 400 * turn,
         repeat: Repeat { period: 4700, last },
@@ -983,7 +984,12 @@ test "every promise is kept when replies come in the same millisecond" (
     at = 5000 + 10_000 * id
     repeat = Repeat { period: 900, last: at + 9000 }
     plan.script.push(Cue { at, deed: :crash(id, 9000) })
-    plan.script.push(Cue { at, repeat, deed: :write((id + 1) % 3, "quartz", "by reader{id}", id) })
+    plan.script.push(Cue {
+      at,
+      repeat,
+      deed: :reader_write(id, (id + 1) % 3, "quartz", "by reader{id}"),
+    })
+
     plan.script.push(Cue { at, repeat, deed: :look_up(id, "quartz") })
   }
 
