@@ -79,14 +79,23 @@ pub spec fn Batch.is_true_to(self, history: [Edit]) -> Bool {
     and every i in 0..@edits.size { @edits[i] == history[@first + i] }
 }
 
-// Whether this is `before` with all that `batch` can add to it, and no other change.
-pub spec fn Feed.has_heard(self, before: Feed, batch: Batch) -> Bool {
-  if batch.first > before.edits.size { return identical(self, before) }
+// Whether this holds what `before` held, and all that `batch` can add to that, saved or not.
+pub spec fn Feed.has_taken_in(self, before: Feed, batch: Batch) -> Bool {
+  if batch.first > before.edits.size {
+    return @edits == before.edits and @through == before.through
+  }
 
   @edits.size == max(before.edits.size, batch.first + batch.edits.size)
     and (every i in 0..before.edits.size { @edits[i] == before.edits[i] })
     and (every i in before.edits.size..@edits.size { @edits[i] == batch.edits[i - batch.first] })
     and is_later_of(@through, before.through, batch.through)
+}
+
+// Whether this is `before` with all that `batch` can add to it, and no other change.
+pub spec fn Feed.has_heard(self, before: Feed, batch: Batch) -> Bool {
+  if batch.first > before.edits.size { return identical(self, before) }
+
+  @has_taken_in(before, batch)
     and @saved_count == before.saved_count
     and @saved_through == before.saved_through
 }
@@ -100,12 +109,13 @@ pub spec fn is_later_of(later: Millis?, a: Millis?, b: Millis?) -> Bool {
   }
 }
 
+pub spec fn Feed.is_all_saved(self) -> Bool {
+  @saved_count == @edits.size and @saved_through == @through
+}
+
 // Whether this holds the edits and the time that `before` held, and has saved them all.
 pub spec fn Feed.has_saved(self, before: Feed) -> Bool {
-  @edits == before.edits
-    and @through == before.through
-    and @saved_count == @edits.size
-    and @saved_through == @through
+  @edits == before.edits and @through == before.through and @is_all_saved()
 }
 
 // Whether this holds just what `before` had saved, and still has it saved.

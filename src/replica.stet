@@ -12,6 +12,9 @@ pub type Replica {
 
   // How many edits each writer made in all, or none until it retires. A crash doesn't lose these.
   pub readonly final_counts: List<Size?>,
+
+  // Whether it was down when a save fell due, and has heard no news since.
+  pub readonly owes_save: Bool = false,
 }
   claim @final_counts.size == @feeds.size
   claim any count in @final_counts { count is none }  // At least one writer remains.
@@ -55,10 +58,17 @@ pub spec fn Replica.holds(self, change: Edit) -> Bool {
   any feed in @feeds { feed.edits.has(change) }
 }
 
+// Whether this has taken in `news`, and saved it just if `before` owed a save.
 pub spec fn Replica.has_heard(self, before: Replica, news: [Batch]) -> Bool {
   @feeds.size == before.feeds.size
     and news.size == before.feeds.size
-    and every writer, feed in before.feeds { @feeds[writer].has_heard(feed, news[writer]) }
+    and every writer, feed in before.feeds {
+      if before.owes_save {
+        @feeds[writer].has_taken_in(feed, news[writer]) and @feeds[writer].is_all_saved()
+      } else {
+        @feeds[writer].has_heard(feed, news[writer])
+      }
+    }
 }
 
 // Whether this differs from `before` only in what it has of its own edits.
@@ -72,7 +82,7 @@ pub fn Replica.new(writer_count: Size, own: Writer?) -> Replica {
     if histories.size == writer_count { result.is_true_to(histories) }
   }
 
-  claim result.own == own and result.feeds.size == writer_count
+  claim result.own == own and result.feeds.size == writer_count and not result.owes_save
   claim every feed in result.feeds { feed.edits.is_empty() and feed.through is none }
   claim every count in result.final_counts { count is none }
 
@@ -95,7 +105,7 @@ pub fn Replica.note_retired(edit self, writer: Writer, final_count: Size) {
   // The first announcement stands, and no other writer, note or news is touched.
   claim @final_counts[writer] == ((old @final_counts)[writer] else final_count)
   claim every other, count in old @final_counts { other == writer or @final_counts[other] == count }
-  claim identical(@feeds, old @feeds)
+  claim identical(@feeds, old @feeds) and @owes_save == old @owes_save
 
   if @final_counts[writer] is none { @final_counts[writer] = final_count }
 }
@@ -217,6 +227,7 @@ pub fn Replica.vouch(edit self, now: Millis) {
   }
 
   claim @has_same_news_as(old self) and @final_counts == old @final_counts
+  claim @owes_save == old @owes_save
 
   // A mirror has nothing to vouch for.
   claim if @own is none { identical(self, old self) }
@@ -231,7 +242,7 @@ pub fn Replica.vouch(edit self, now: Millis) {
 pub fn Replica.write(edit self, sample: Str, text: Str, now: Millis, mark: Edit? = none) -> Edit {
   // Every caller has to prove this, so a retired site never saves another edit.
   proved require not @is_retired_writer()
-  claim @final_counts == old @final_counts
+  claim @final_counts == old @final_counts and @owes_save == old @owes_save
   claim if (old self).note(sample) is some(replaced) { result.beats(replaced) }
   claim if mark is some(seen) { result.beats(seen) }
 
@@ -281,7 +292,7 @@ pub fn Replica.news_after(self, counts: [Size]) -> List<Batch> {
   List.filled_by(@feeds.size, writer => @feeds[writer].batch_after(counts[writer]))
 }
 
-// News stays in memory until the next `save`.
+// News stays in memory until the next `save`, unless a missed one has to be made up.
 pub fn Replica.hear(edit self, news: [Batch]) {
   require news.size == @feeds.size
   claim every histories: List<List<Edit>> {
@@ -291,8 +302,21 @@ pub fn Replica.hear(edit self, news: [Batch]) {
   }
 
   claim @has_heard(old self, news) and @final_counts == old @final_counts
+  claim not @owes_save
 
   for writer, batch in news { @feeds[writer].add(batch) }
+  if @owes_save {
+    @save()
+    @owes_save = false
+  }
+}
+
+// Call this in place of `save` while the replica is down. A save at its restart would have nothing
+// new to keep, so this one is made up after its next news, whatever saves or crashes come first.
+pub fn Replica.note_missed_save(edit self) {
+  claim @owes_save and identical(@feeds, old @feeds) and @final_counts == old @final_counts
+
+  @owes_save = true
 }
 
 pub fn Replica.save(edit self) {
@@ -301,7 +325,7 @@ pub fn Replica.save(edit self) {
   }
 
   claim every writer, feed in old @feeds { @feeds[writer].has_saved(feed) }
-  claim @final_counts == old @final_counts
+  claim @final_counts == old @final_counts and @owes_save == old @owes_save
 
   for edit feed in @feeds { feed.save() }
 }
@@ -313,7 +337,7 @@ pub fn Replica.crash(edit self) {
   }
 
   claim every writer, feed in old @feeds { @feeds[writer].is_last_save_of(feed) }
-  claim @final_counts == old @final_counts
+  claim @final_counts == old @final_counts and @owes_save == old @owes_save
 
   for edit feed in @feeds { feed.crash() }
 }

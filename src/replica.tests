@@ -81,6 +81,19 @@ test "a crash keeps a replica's own edits, and forgets unsaved news" {
   expect lab.answer("opal") == Answer { note: none, as_of: none }
 }
 
+test "a missed save is made up after the next news and no other, whatever comes first" {
+  var lab = Replica.new(1, 0), home = Replica.new(1, none)
+  home.note_missed_save()
+  if each(false, true) { home.crash() }
+  if each(false, true) { home.save() }
+  _ = lab.write("quartz", "mounted", 10)
+  home.pull_from(edit lab, 20)
+  _ = lab.write("quartz", "cracked", 30)
+  home.pull_from(edit lab, 40)
+  home.crash()
+  expect home.text_of("quartz") == "mounted" and home.as_of() == 20
+}
+
 test "a retired writer that made no edits is left out of the age, though it was never heard from" {
   var lab = Replica.new(3, 0)
   lab.vouch(100)

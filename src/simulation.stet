@@ -46,12 +46,7 @@ type Scheduled { order: (Millis, (Int, Int), Int), event: Event }
 fn comes_first(a: Scheduled, b: Scheduled) -> Bool { a.order < b.order }
 
 // Crashes may overlap, and the replica is up when none is left.
-type Server {
-  replica: Replica,
-  neighbors: List<SiteId>,
-  outages: Size = 0,
-  owes_save: Bool = false,  // It was down when a save fell due, and has heard no news since.
-}
+type Server { replica: Replica, neighbors: List<SiteId>, outages: Size = 0 }
 
 type Client { reader: Reader, sources: List<SiteId> }
 type OpenRead { sample: Text, started_at: Millis, seen_before: Standing? }
@@ -176,7 +171,12 @@ fn World.handle(edit self, event: Event) {
       @schedule(@now + @plan.settings.sync, event)
     }
     :save_timer(site) => {
-      if @is_up(site) { @servers[site].replica.save() } else { @servers[site].owes_save = true }
+      if @is_up(site) {
+        @servers[site].replica.save()
+      } else {
+        @servers[site].replica.note_missed_save()
+      }
+
       @schedule(@now + @plan.settings.save, event)
     }
     :probe_timer(id) => {
@@ -269,10 +269,6 @@ fn World.serve(edit self, site: SiteId, message: ToReplica) {
     }
     :news(news) => {
       server.hear(List.filled_by(news.size, writer => news[writer].open(@histories[writer])))
-      if @servers[site].owes_save {
-        server.save()
-        @servers[site].owes_save = false
-      }
     }
     :probe(id, source, asked_at) => {
       @send_to_reader(site, id, :status(source, asked_at, server.as_of()))
