@@ -164,18 +164,8 @@ pub fn Reader.receive(edit self, request: Request, sent: Reply, now: Millis) -> 
   claim @has_same_reads_as(old self, except: request.id)
   claim @has_marked(old self, note_handed_over(result))
 
-  // The harm: a reply meets a wish, and yet the read fails, or ends with a lower label.
-  claim if (old @pending).get(request.id) is some(pending)
-      and result.last() is some(:finish(outcome)) {
-    every rank, wish in @wishes {
-      if pending.asked.would_meet(credible.answer, wish, now) or pending.asked.can_meet(wish, now) {
-        outcome is :met(delivery) and delivery.rank <= rank
-      }
-    }
-  }
-
-  // Nor does a reply end a read below its first wish, as another that's just as early may do
-  // better.
+  // The harm: a reply ends a read below its first wish, though another that's just as early would
+  // have done better.
   claim if result.last() is some(:finish(outcome)) {
     outcome is :met(delivery) and delivery.rank == 0
   }

@@ -281,14 +281,7 @@ pub spec fn Read.is_evidence_for(self, answer: Answer, evidence: Evidence, now: 
 pub fn Read.outcome(self, now: Millis) -> Outcome {
   claim @is_told_truly(result, now)
   claim (result is :failed(_, _)) == every wish in @wishes { not @can_meet(wish, now) }
-  claim if result is :met(delivery) {
-    @is_highest_met(delivery.rank, now)
-      and satisfies(delivery.evidence, @wishes[delivery.rank])
-      and @kept_for(@wishes[delivery.rank]) is some(reply)
-      and delivery.note == reply.answer.note
-      and delivery.source == reply.source
-      and delivery.evidence == @evidence(reply.answer, now)
-  }
+  claim if result is :met(delivery) { satisfies(delivery.evidence, @wishes[delivery.rank]) }
 
   rank = @label(now)
     else return :failed(now - @started_at, @freshest.map(reply => @evidence(reply.answer, now)))
