@@ -4,7 +4,7 @@ import ./estimates { Estimate }
 import ./feeds { Edit, Writer }
 import ./millis { Millis }
 import ./reads { Delivery, Outcome, Read, Reply, Source, reaches_mark }
-import ./search { Choice, Search }
+import ./search { Choice, Next, Search }
 import ./wishes { Evidence, Rank, Wish }
 
 pub type ReadId = Size  // A reader numbers its reads from 1.
@@ -76,12 +76,17 @@ spec fn Reader.has_advanced(self, id: ReadId, asked: Read, actions: [Action], no
 spec fn Reader.has_deferred(self, id: ReadId, asked: Read, actions: [Action], now: Int) -> Bool {
   not asked.is_highest_met(0, now)
     and actions.last() == :wake_at(now)
-    and (every i in 0..actions.size - 1 {
-      actions[i] is :note_disappointment(_, _, _) | :note_overdue(_)
-    })
+    and only_explain(actions[..actions.size - 1])
     and @pending.get(id) is some(pending)
     and pending.asked == asked
     and pending.wake_at == now
+}
+
+// Whether `actions` neither ask, wait nor finish.
+spec fn only_explain(actions: [Action]) -> Bool {
+  every i in 0..actions.size {
+    actions[i] is :note_disappointment(_, _, _) | :note_overdue(_)
+  }
 }
 
 spec fn Reader.has_same_reads_as(self, before: Reader, except: ReadId) -> Bool {
@@ -184,13 +189,9 @@ pub fn Reader.receive(edit self, request: Request, sent: Reply, now: Millis) -> 
     actions.push(:note_disappointment(reply.source, evidence, rank))
   }
 
-  // On a higher wish's deadline, another reply may still meet it, so ask nobody else just yet.
-  if pending.asked.is_on_deadline(now) {
-    pending.wake_at = now
-    return actions + [:wake_at(now)]
-  }
-
-  actions + @advance(request.id, now, may_hear_more: true)
+  next = pending.step_after_reply(request.id, edit @known, edit actions, now)
+  actions.push(@wait_or_finish(request.id, next))
+  actions
 }
 
 // Call this after all the replies of its millisecond. Timers are never canceled, so this ignores
@@ -251,46 +252,80 @@ pub fn Reader.review_timer(edit self, id: ReadId, now: Millis) -> List<Action> {
   claim @has_same_reads_as(old self, except: id) and identical(@marks, old @marks)
 
   edit pending = @pending.get(id) else panic("only a pending read is reviewed")
-  if not pending.search.would_wait_too_long(pending.asked, @known, now, pending.wake_at) {
-    return []
-  }
-
-  pending.wake_at = now
-  [:wake_at(now)]
+  is_too_late = pending.search.would_wait_too_long(pending.asked, @known, now, pending.wake_at)
+  if is_too_late { [pending.set_timer(now)] } else { [] }
 }
 
-// If the read `may_hear_more` in this millisecond, an ending below its first wish is left to a
-// timer.
-fn Reader.advance(edit self, id: ReadId, now: Millis, may_hear_more: Bool = false) -> List<Action> {
-  claim (old @pending).get(id) is some(pending)
-    and (@has_advanced(id, pending.asked, result, now)
-      or (may_hear_more and @has_deferred(id, pending.asked, result, now)))
-  claim if may_hear_more and result.last() is some(:finish(outcome)) { is_first_wish(outcome) }
+// Moves a read on as it starts, or when its timer is due.
+fn Reader.advance(edit self, id: ReadId, now: Millis) -> List<Action> {
+  claim (old @pending).get(id) is some(pending) and @has_advanced(id, pending.asked, result, now)
   claim @has_same_reads_as(old self, except: id) and @last_id == old @last_id
   claim @has_marked(old self, note_handed_over(result))
 
   edit pending = @pending.get(id) else panic("only a pending read is advanced")
   var actions = List<Action>()
-  for source in pending.search.close_overdue(now) {
-    @known[source].note_miss()
+  next = pending.step(id, edit @known, edit actions, now)
+  actions.push(@wait_or_finish(id, next))
+  actions
+}
+
+// Gives up on the replies that are overdue, and sends the requests that are due. It's left to the
+// caller to wait or to finish, as the result says.
+fn Pending.step(
+  edit self,
+  id: ReadId,
+  edit known: List<Estimate>,
+  edit actions: List<Action>,
+  now: Millis,
+) -> Next {
+  claim if result is :done(_) and only_explain(old actions) { only_explain(actions) }
+
+  for source in @search.close_overdue(now) {
+    known[source].note_miss()
     actions.push(:note_overdue(source))
   }
 
-  progress = pending.search.advance(pending.asked, @known, now)
+  progress = @search.advance(@asked, known, now)
   for choice in progress.choices {
-    invariant every i in 0..actions.size { actions[i] is not :finish(_) | :wake_at(_) }
+    invariant every i in (old actions).size..actions.size {
+      actions[i] is not :finish(_) | :wake_at(_)
+    }
 
-    actions.push(:ask(choice, Request { id, sample: pending.sample, asked_at: now }))
+    actions.push(:ask(choice, Request { id, sample: @sample, asked_at: now }))
   }
 
-  match progress.next {
+  progress.next
+}
+
+// Like `step`, but a better reply may yet come in this same millisecond. So whatever that reply
+// could make needless or wrong is left to a timer for `now`, which comes after them all.
+fn Pending.step_after_reply(
+  edit self,
+  id: ReadId,
+  edit known: List<Estimate>,
+  edit actions: List<Action>,
+  now: Millis,
+) -> Next {
+  claim if result == :wait(now) and only_explain(old actions) {
+    only_explain(actions) and not @asked.is_highest_met(0, now)
+  }
+
+  after_other_replies: Next = :wait(now)
+
+  // On a higher wish's deadline, only such a reply can still meet it, so the whole step waits.
+  if @asked.is_on_deadline(now) { return after_other_replies }
+
+  // At any other time, requests go out at once, and only an ending below the first wish waits.
+  next = @step(id, edit known, edit actions, now)
+  if next is :done(outcome) and not is_first_wish(outcome) { after_other_replies } else { next }
+}
+
+// Returns the action that ends each step of a read.
+fn Reader.wait_or_finish(edit self, id: ReadId, take next: Next) -> Action {
+  match next {
     :wait(until) => {
-      pending.wake_at = until
-      actions.push(:wake_at(until))
-    }
-    :done(outcome) if may_hear_more and not is_first_wish(outcome) => {
-      pending.wake_at = now
-      actions.push(:wake_at(now))
+      edit pending = @pending.get(id) else panic("only a pending read waits")
+      pending.set_timer(until)
     }
     :done(outcome) => {
       _ = @pending.swap_remove(id)
@@ -298,11 +333,14 @@ fn Reader.advance(edit self, id: ReadId, now: Millis, may_hear_more: Bool = fals
         feeds.keep_if_winner(edit @marks, note)
       }
 
-      actions.push(:finish(outcome))
+      :finish(outcome)
     }
   }
+}
 
-  actions
+fn Pending.set_timer(edit self, time: Millis) -> Action {
+  @wake_at = time
+  :wake_at(time)
 }
 
 fn is_first_wish(outcome: Outcome) -> Bool { outcome is :met(delivery) and delivery.rank == 0 }
