@@ -14,15 +14,20 @@ const short_pause = 100
 const pause_after_reply = 1000
 
 pub type Search {
-  attempts: Map<Source, Attempt> = Map(),
+  contacts: Map<Source, Contact> = Map(),
   mark_source: Source?,           // where the read's mark was saved, if the reader can ask there
   has_been_behind: Bool = false,  // whether any reply has
 }
 
-// The latest request to one replica.
+// What a read knows of a replica that it has asked, once or more.
+type Contact {
+  request_count: Size,
+  has_replied: Bool,  // to any of those requests
+  latest: Attempt,
+}
+
+// One request to a replica.
 type Attempt {
-  count: Size,        // of requests to it in this read
-  has_replied: Bool,  // to any of them
   hope: Rank?,
   is_open: Bool = true,
   fall_back_at: Millis,  // Until then, nobody else is asked in the first half of the read.
@@ -42,15 +47,15 @@ pub data Progress { choices: List<Choice> = [], next: Next }
 pub fn Search.new(mark_source: Source? = none) -> Search { Search { mark_source } }
 
 // Returns how many different replicas have been asked.
-pub fn Search.asked_count(self) -> Size { @attempts.size }
+pub fn Search.asked_count(self) -> Size { @contacts.size }
 
 // Stops waiting for a replica, and returns the wish that it was expected to meet.
 pub fn Search.note_reply(edit self, source: Source, now: Millis) -> Rank? {
-  edit attempt = @attempts.get(source) else return none
-  attempt.is_open = false
-  attempt.has_replied = true
-  attempt.retry_at = max(attempt.retry_at, now + pause_after_reply)
-  attempt.hope
+  edit contact = @contacts.get(source) else return none
+  contact.latest.is_open = false
+  contact.has_replied = true
+  contact.latest.retry_at = max(contact.latest.retry_at, now + pause_after_reply)
+  contact.latest.hope
 }
 
 // Call this for a reply that's behind. The site that saved the mark can't be, so from now on it
@@ -60,9 +65,9 @@ pub fn Search.note_behind(edit self) { @has_been_behind = true }
 // Stops waiting for the replicas that are overdue, and returns them.
 pub fn Search.close_overdue(edit self, now: Millis) -> List<Source> {
   var overdue = List<Source>()
-  for source, edit attempt in @attempts {
-    if attempt.is_open and now >= attempt.due_at {
-      attempt.is_open = false
+  for source, edit contact in @contacts {
+    if contact.latest.is_open and now >= contact.latest.due_at {
+      contact.latest.is_open = false
       overdue.push(source)
     }
   }
@@ -74,7 +79,7 @@ pub fn Search.close_overdue(edit self, now: Millis) -> List<Source> {
 // at `time`.
 pub spec fn Search.has_stand_in(self, asked: Read, known: [Estimate], time: Int) -> Bool {
   any source in 0..known.size {
-    not @attempts.has(source)
+    not @contacts.has(source)
       and known[source].forecast() is :expected(evidence)
       and any wish in asked.wishes {
         satisfies(evidence, wish) and time + evidence.delay <= asked.started_at + wish.within
@@ -96,9 +101,9 @@ spec fn should_beat(held: Rank, asked: Read, forecast: Forecast, time: Int) -> B
 // as soon as any pause is over.
 spec fn Search.has_prospect(self, held: Rank, asked: Read, known: [Estimate], now: Int) -> Bool {
   any source in 0..known.size {
-    match @attempts.get(source) {
-      some(attempt) => not attempt.has_replied
-        and should_beat(held, asked, known[source].forecast(), max(now, attempt.retry_at))
+    match @contacts.get(source) {
+      some(contact) => not contact.has_replied
+        and should_beat(held, asked, known[source].forecast(), max(now, contact.latest.retry_at))
       none => should_beat(held, asked, known[source].forecast(), now)
     }
   }
@@ -125,7 +130,7 @@ pub fn Search.advance(edit self, asked: Read, known: [Estimate], now: Millis) ->
       and asked.label(now) is none
       and (every wish in asked.wishes { until > asked.started_at + wish.within / 2 }) {
     every source in 0..known.size {
-      @attempts.get(source) is some(attempt) and until <= attempt.retry_at
+      @contacts.get(source) is some(contact) and until <= contact.latest.retry_at
     }
   }
 
@@ -150,7 +155,8 @@ pub fn Search.advance(edit self, asked: Read, known: [Estimate], now: Millis) ->
   var choices = List<Choice>()
   loop {
     @hurry(asked, known, now)
-    choice = @choose(asked, known, now) else break
+    if @is_waiting(asked, held, now) { break }
+    choice = @choose(asked, known, held, now) else break
     @note_request(choice, asked, known, now)
     choices.push(choice)
   }
@@ -164,40 +170,70 @@ pub fn Search.advance(edit self, asked: Read, known: [Estimate], now: Millis) ->
   Progress { choices, next: :wait(@next_timer(now, latest)) }
 }
 
-// Whether a replica that has been asked should yet do better than `held`: in the reply that's
-// awaited, or, if it has sent none, when it's asked again after its pause.
-fn Search.is_hopeful(self, asked: Read, known: [Estimate], held: Rank, now: Millis) -> Bool {
-  claim if not result {
-    every source, attempt in @attempts {
-      not (attempt.is_open and is_worth_it(attempt.hope, held))
-        and (attempt.has_replied
-          or not should_beat(held, asked, known[source].forecast(), max(now, attempt.retry_at)))
+// Whether this request is still open, and its reply should improve on the answer in hand.
+fn Attempt.is_awaited(self, held: Rank?) -> Bool { @is_open and is_worth_it(@hope, held) }
+
+// Returns when this replica may be asked again. With an answer in hand, one that has replied never
+// is.
+fn Contact.next_turn(self, held: Rank?, now: Millis) -> Millis? {
+  if @has_replied and held is not none { none } else { max(now, @latest.retry_at) }
+}
+
+// Whether a request holds up all others for now. An estimate can be wrong by more than the whole
+// wait, so none does after halfway.
+fn Search.is_waiting(self, asked: Read, held: Rank?, now: Millis) -> Bool {
+  claim if result {
+    now < asked.halfway() and any _, contact in @contacts {
+      now < contact.latest.fall_back_at
+        and contact.latest.is_open
+        and is_worth_it(contact.latest.hope, held)
     }
   }
 
-  @attempts.any((source, attempt) => {
-    if attempt.is_open and is_worth_it(attempt.hope, held) { return true }
-    if attempt.has_replied { return false }
-    is_worth_it(hope_for(asked, known[source].forecast(), max(now, attempt.retry_at)), held)
+  @contacts.any(
+    (_, contact) => contact.latest.is_awaited(held) and now < contact.latest.fall_back_at
+  ) and now < asked.halfway()
+}
+
+// Whether a replica that has been asked should yet do better than `held`, in the reply that's
+// awaited or on its next turn.
+fn Search.is_hopeful(self, asked: Read, known: [Estimate], held: Rank, now: Millis) -> Bool {
+  claim if not result {
+    every source, contact in @contacts {
+      not (contact.latest.is_open and is_worth_it(contact.latest.hope, held))
+        and (contact.has_replied
+          or not should_beat(
+            held,
+            asked,
+            known[source].forecast(),
+            max(now, contact.latest.retry_at),
+          ))
+    }
+  }
+
+  @contacts.any((source, contact) => {
+    if contact.latest.is_awaited(held) { return true }
+    turn = contact.next_turn(held, now) else return false
+    is_worth_it(hope_for(asked, known[source].forecast(), turn), held)
   })
 }
 
 // Returns the first time after `now` at which a request needs attention, or else `latest`.
 fn Search.next_timer(self, now: Millis, latest: Millis) -> Millis {
   claim if now < latest { now < result <= latest }
-  claim every _, attempt in @attempts {
-    if now < attempt.retry_at { result <= attempt.retry_at }
+  claim every _, contact in @contacts {
+    if now < contact.latest.retry_at { result <= contact.latest.retry_at }
   }
 
-  claim every _, attempt in @attempts {
-    if now < attempt.fall_back_at { result <= attempt.fall_back_at }
+  claim every _, contact in @contacts {
+    if now < contact.latest.fall_back_at { result <= contact.latest.fall_back_at }
   }
 
   var until = latest
-  for _, attempt in @attempts {
-    if now < attempt.fall_back_at < until { until = attempt.fall_back_at }
-    if now < attempt.due_at < until { until = attempt.due_at }
-    if now < attempt.retry_at < until { until = attempt.retry_at }
+  for _, contact in @contacts {
+    if now < contact.latest.fall_back_at < until { until = contact.latest.fall_back_at }
+    if now < contact.latest.due_at < until { until = contact.latest.due_at }
+    if now < contact.latest.retry_at < until { until = contact.latest.retry_at }
   }
 
   until
@@ -229,61 +265,50 @@ fn hope_for(asked: Read, forecast: Forecast, time: Millis) -> Rank? {
   })
 }
 
-// Returns the replica to ask now, if any. Those that were asked least come first, and then those
-// that should meet a higher wish, those that have missed fewer replies, and the quicker ones.
-fn Search.choose(self, asked: Read, known: [Estimate], now: Millis) -> Choice? {
-  claim if result is none and asked.label(now) is none and now >= asked.halfway() {
+// Returns the best of the replicas whose turn has come and that are worth asking.
+fn Search.choose(self, asked: Read, known: [Estimate], held: Rank?, now: Millis) -> Choice? {
+  claim if result is none and held is none {
     every source in 0..known.size {
-      @attempts.get(source) is some(attempt) and now < attempt.retry_at
+      @contacts.get(source) is some(contact) and now < contact.latest.retry_at
     }
   }
 
-  claim if result is none and asked.label(now) is none and @has_stand_in(asked, known, now) {
-    now < asked.halfway() and any _, attempt in @attempts { now < attempt.fall_back_at }
+  claim if result is none and held is some(rank) {
+    every source in 0..known.size {
+      @contacts.has(source) or not should_beat(rank, asked, known[source].forecast(), now)
+    }
   }
-
-  claim if result is none and asked.label(now) is some(held) {
-    (any _, attempt in @attempts { attempt.is_open and is_worth_it(attempt.hope, held) })
-      or every source in 0..known.size {
-        @attempts.has(source) or not should_beat(held, asked, known[source].forecast(), now)
-      }
-  }
-
-  held = asked.label(now)
-  is_waiting = @attempts.any(
-    (_, attempt) => attempt.is_open
-      and now < attempt.fall_back_at
-      and is_worth_it(attempt.hope, held)
-  )
-
-  // An estimate can be wrong by more than the whole wait, so it only holds up others until halfway.
-  if is_waiting and now < asked.halfway() { return none }
 
   var choices = List<Choice>()
   for source, estimate in known {
     invariant if choices.is_empty() and held is some(rank) {
       every earlier in 0..source {
-        @attempts.has(earlier) or not should_beat(rank, asked, known[earlier].forecast(), now)
+        @contacts.has(earlier) or not should_beat(rank, asked, known[earlier].forecast(), now)
       }
     }
 
-    if @attempts.get(source) is some(attempt)
-        and (now < attempt.retry_at or (attempt.has_replied and held is not none)) {
-      continue
-    }
-
+    if @contacts.get(source) is some(contact) and contact.next_turn(held, now) != now { continue }
     forecast = estimate.forecast()
     hope = hope_for(asked, forecast, now)
     if is_worth_it(hope, held) { choices.push(Choice { source, forecast, hope }) }
   }
 
-  choices.min_by(
-    choice => (
-      @count(choice.source),
-      choice.hope else asked.wishes.size,
-      known[choice.source].misses,
-      @slowness(choice),
-    )
+  choices.min_by(choice => @place_in_line(choice, asked, known))
+}
+
+// Those that were asked least come first, and then those that should meet a higher wish, those that
+// have missed fewer replies, and the quicker ones.
+fn Search.place_in_line(
+  self,
+  choice: Choice,
+  asked: Read,
+  known: [Estimate],
+) -> (Int, Int, Int, Int) {
+  (
+    @request_count(choice.source),
+    choice.hope else asked.wishes.size,
+    known[choice.source].misses,
+    @slowness(choice),
   )
 }
 
@@ -293,7 +318,9 @@ fn Search.slowness(self, choice: Choice) -> Int {
   if choice.forecast is :expected(evidence) { evidence.delay } else { Int.max_value() }
 }
 
-fn Search.count(self, source: Source) -> Size { @attempts.get(source)?.count else 0 }
+fn Search.request_count(self, source: Source) -> Size {
+  @contacts.get(source)?.request_count else 0
+}
 
 fn Search.note_request(edit self, choice: Choice, asked: Read, known: [Estimate], now: Millis) {
   due_at = now + known[choice.source].timeout()
@@ -305,9 +332,7 @@ fn Search.note_request(edit self, choice: Choice, asked: Read, known: [Estimate]
 
   // The pause grows with the wait so far, so that a long read doesn't flood a lagging replica.
   pause = max(short_pause, (now - asked.started_at) / 2)
-  @attempts[choice.source] = Attempt {
-    count: @count(choice.source) + 1,
-    has_replied: @attempts.get(choice.source)?.has_replied else false,
+  latest = Attempt {
     hope: choice.hope,
     fall_back_at: min(due_at, patience),
     due_at,
@@ -316,6 +341,12 @@ fn Search.note_request(edit self, choice: Choice, asked: Read, known: [Estimate]
       :expected(evidence) if now > asked.started_at => now + evidence.delay
       else => none
     },
+  }
+
+  @contacts[choice.source] = Contact {
+    request_count: @request_count(choice.source) + 1,
+    has_replied: @contacts.get(choice.source)?.has_replied else false,
+    latest,
   }
 }
 
@@ -330,7 +361,7 @@ fn Search.last_chance(
 ) -> Millis? {
   var times = List<Millis>()
   for source, estimate in known {
-    if source == chosen or @attempts.has(source) { continue }
+    if source == chosen or @contacts.has(source) { continue }
     for wish in asked.wishes {
       time = asked.started_at + wish.within - estimate.timeout()
       if time > now and hope_for(asked, estimate.forecast(), time) is not none { times.push(time) }
@@ -358,8 +389,8 @@ pub fn Search.would_wait_too_long(
 // With nothing in hand, cuts short any wait that would outlast every stand-in.
 fn Search.hurry(edit self, asked: Read, known: [Estimate], now: Millis) {
   claim if asked.label(now) is none and @has_stand_in(asked, known, now) {
-    every _, attempt in @attempts {
-      @has_stand_in(asked, known, min(attempt.fall_back_at, asked.halfway()))
+    every _, contact in @contacts {
+      @has_stand_in(asked, known, min(contact.latest.fall_back_at, asked.halfway()))
     }
   }
 
@@ -367,12 +398,12 @@ fn Search.hurry(edit self, asked: Read, known: [Estimate], now: Millis) {
   leeway = @leeway(asked, known, now) else return
   if asked.halfway() <= leeway.last_at { return }
 
-  for _, edit attempt in @attempts {
-    if attempt.fall_back_at <= leeway.last_at { continue }
+  for _, edit contact in @contacts {
+    if contact.latest.fall_back_at <= leeway.last_at { continue }
 
     // A read that has already fallen back in time is disturbed as late as possible.
-    is_in_time = attempt.fallback_reply_at is some(time) and time <= leeway.last_at
-    attempt.fall_back_at = if is_in_time { leeway.last_at } else { leeway.safe_at }
+    is_in_time = contact.latest.fallback_reply_at is some(time) and time <= leeway.last_at
+    contact.latest.fall_back_at = if is_in_time { leeway.last_at } else { leeway.safe_at }
   }
 }
 
@@ -389,7 +420,7 @@ fn Search.leeway(self, asked: Read, known: [Estimate], now: Millis) -> Leeway? {
 
   var found: Leeway? = none
   for source, estimate in known {
-    if @attempts.has(source) { continue }
+    if @contacts.has(source) { continue }
     :expected(evidence) = estimate.forecast() else continue
     for wish in asked.wishes {
       deadline = asked.started_at + wish.within
