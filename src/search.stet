@@ -1,5 +1,7 @@
 // Whom one read asks, and when it falls back to another replica. This is guesswork, so it can make
 // a read slower or staler than it might have been, but `Read` alone decides what's promised.
+part fallback
+
 import ./estimates { Estimate, Forecast }
 import ./millis { Millis }
 import ./reads { Outcome, Read, Source }
@@ -21,8 +23,8 @@ pub type Search {
 
 // What a read knows of a replica that it has asked, once or more.
 type Contact {
-  request_count: Size,
-  has_replied: Bool,  // to any of those requests
+  request_count: Size = 1,
+  has_replied: Bool = false,  // to any of those requests
   latest: Attempt,
 }
 
@@ -30,12 +32,14 @@ type Contact {
 type Attempt {
   hope: Rank?,
   is_open: Bool = true,
-  fall_back_at: Millis,  // Until then, nobody else is asked in the first half of the read.
-  due_at: Millis,        // After that, it's a miss, though a late reply is still used.
-  retry_at: Millis,
+  due_at: Millis,    // After that, it's a miss, though a late reply is still used.
+  retry_at: Millis,  // The replica isn't asked again before then.
 
-  // When the reply should come, if the read fell back to this replica after it had waited.
-  fallback_reply_at: Millis?,
+  // From these, src/fallback.stet works out how long it holds up the other replicas.
+  usual_wait_until: Millis,
+  hurried_to: Millis? = none,
+  is_first_round: Bool,  // whether it was sent as the read began
+  expected_at: Millis?,  // when its reply should come, with no margin
 }
 
 // A replica to ask, and the highest wish that it's expected to meet.
@@ -73,18 +77,6 @@ pub fn Search.close_overdue(edit self, now: Millis) -> List<Source> {
   }
 
   overdue
-}
-
-// Whether a replica that has been measured, and not yet asked, should meet some wish if it's asked
-// at `time`.
-pub spec fn Search.has_stand_in(self, asked: Read, known: [Estimate], time: Int) -> Bool {
-  any source in 0..known.size {
-    not @contacts.has(source)
-      and known[source].forecast() is :expected(evidence)
-      and any wish in asked.wishes {
-        satisfies(evidence, wish) and time + evidence.delay <= asked.started_at + wish.within
-      }
-  }
 }
 
 // Whether a replica that has been measured should meet a wish above `held`, if it's asked at
@@ -154,7 +146,7 @@ pub fn Search.advance(edit self, asked: Read, known: [Estimate], now: Millis) ->
   held = asked.label(now)
   var choices = List<Choice>()
   loop {
-    @hurry(asked, known, now)
+    @hurry(asked, known, held, now)
     if @is_waiting(asked, held, now) { break }
     choice = @choose(asked, known, held, now) else break
     @note_request(choice, asked, known, now)
@@ -184,14 +176,14 @@ fn Contact.next_turn(self, held: Rank?, now: Millis) -> Millis? {
 fn Search.is_waiting(self, asked: Read, held: Rank?, now: Millis) -> Bool {
   claim if result {
     now < asked.halfway() and any _, contact in @contacts {
-      now < contact.latest.fall_back_at
+      now < contact.latest.fall_back_at()
         and contact.latest.is_open
         and is_worth_it(contact.latest.hope, held)
     }
   }
 
   @contacts.any(
-    (_, contact) => contact.latest.is_awaited(held) and now < contact.latest.fall_back_at
+    (_, contact) => contact.latest.is_awaited(held) and now < contact.latest.fall_back_at()
   ) and now < asked.halfway()
 }
 
@@ -226,14 +218,15 @@ fn Search.next_timer(self, now: Millis, latest: Millis) -> Millis {
   }
 
   claim every _, contact in @contacts {
-    if now < contact.latest.fall_back_at { result <= contact.latest.fall_back_at }
+    if now < contact.latest.fall_back_at() { result <= contact.latest.fall_back_at() }
   }
 
   var until = latest
   for _, contact in @contacts {
-    if now < contact.latest.fall_back_at < until { until = contact.latest.fall_back_at }
-    if now < contact.latest.due_at < until { until = contact.latest.due_at }
-    if now < contact.latest.retry_at < until { until = contact.latest.retry_at }
+    attempt = contact.latest
+    if now < attempt.fall_back_at() < until { until = attempt.fall_back_at() }
+    if now < attempt.due_at < until { until = attempt.due_at }
+    if now < attempt.retry_at < until { until = attempt.retry_at }
   }
 
   until
@@ -324,113 +317,22 @@ fn Search.request_count(self, source: Source) -> Size {
 
 fn Search.note_request(edit self, choice: Choice, asked: Read, known: [Estimate], now: Millis) {
   due_at = now + known[choice.source].timeout()
-  patience = if choice.hope is none {
-    now + short_pause
-  } else {
-    @last_chance(choice.source, asked, known, now) else due_at
-  }
 
   // The pause grows with the wait so far, so that a long read doesn't flood a lagging replica.
   pause = max(short_pause, (now - asked.started_at) / 2)
   latest = Attempt {
     hope: choice.hope,
-    fall_back_at: min(due_at, patience),
     due_at,
     retry_at: max(due_at, now + pause),
-    fallback_reply_at: match choice.forecast {
-      :expected(evidence) if now > asked.started_at => now + evidence.delay
-      else => none
-    },
+    usual_wait_until: @usual_wait_until(choice, due_at, asked, known, now),
+    is_first_round: now <= asked.started_at,
+    expected_at: if choice.forecast is :expected(evidence) { now + evidence.delay } else { none },
   }
 
-  @contacts[choice.source] = Contact {
-    request_count: @request_count(choice.source) + 1,
-    has_replied: @contacts.get(choice.source)?.has_replied else false,
-    latest,
+  if edit @contacts.get(choice.source) is some(contact) {
+    contact.request_count += 1
+    contact.latest = latest
+  } else {
+    @contacts[choice.source] = Contact { latest }
   }
-}
-
-// Returns the last time at which a replica that hasn't been asked could safely stand in for
-// `chosen`.
-fn Search.last_chance(
-  self,
-  chosen: Source,
-  asked: Read,
-  known: [Estimate],
-  now: Millis,
-) -> Millis? {
-  var times = List<Millis>()
-  for source, estimate in known {
-    if source == chosen or @contacts.has(source) { continue }
-    for wish in asked.wishes {
-      time = asked.started_at + wish.within - estimate.timeout()
-      if time > now and hope_for(asked, estimate.forecast(), time) is not none { times.push(time) }
-    }
-  }
-
-  times.max()
-}
-
-// Whether a read that has a stand-in, and nothing in hand, would have none left at `until`.
-pub fn Search.would_wait_too_long(
-  self,
-  asked: Read,
-  known: [Estimate],
-  now: Millis,
-  until: Millis,
-) -> Bool {
-  claim if not result and asked.label(now) is none and @has_stand_in(asked, known, now) {
-    @has_stand_in(asked, known, until)
-  }
-
-  @leeway(asked, known, now) is some(leeway) and leeway.last_at < until and asked.label(now) is none
-}
-
-// With nothing in hand, cuts short any wait that would outlast every stand-in.
-fn Search.hurry(edit self, asked: Read, known: [Estimate], now: Millis) {
-  claim if asked.label(now) is none and @has_stand_in(asked, known, now) {
-    every _, contact in @contacts {
-      @has_stand_in(asked, known, min(contact.latest.fall_back_at, asked.halfway()))
-    }
-  }
-
-  if now >= asked.halfway() or asked.label(now) is not none { return }
-  leeway = @leeway(asked, known, now) else return
-  if asked.halfway() <= leeway.last_at { return }
-
-  for _, edit contact in @contacts {
-    if contact.latest.fall_back_at <= leeway.last_at { continue }
-
-    // A read that has already fallen back in time is disturbed as late as possible.
-    is_in_time = contact.latest.fallback_reply_at is some(time) and time <= leeway.last_at
-    contact.latest.fall_back_at = if is_in_time { leeway.last_at } else { leeway.safe_at }
-  }
-}
-
-// The latest times to ask a stand-in, with its safety margin and without.
-type Leeway { safe_at: Millis, last_at: Millis }
-
-// Returns none if there's no stand-in. Only a replica that has been measured counts here, as the
-// benefit of the doubt is too little to stake a read on. If no margin is left, `safe_at` is `now`.
-fn Search.leeway(self, asked: Read, known: [Estimate], now: Millis) -> Leeway? {
-  claim match result {
-    some(leeway) => leeway.safe_at <= leeway.last_at and @has_stand_in(asked, known, leeway.last_at)
-    none => not @has_stand_in(asked, known, now)
-  }
-
-  var found: Leeway? = none
-  for source, estimate in known {
-    if @contacts.has(source) { continue }
-    :expected(evidence) = estimate.forecast() else continue
-    for wish in asked.wishes {
-      deadline = asked.started_at + wish.within
-      if not wish.is_met_by(evidence) or now + evidence.delay > deadline { continue }
-      found = Leeway {
-        safe_at: max(found?.safe_at else now, deadline - estimate.timeout()),
-        last_at: max(found?.last_at else now, deadline - evidence.delay),
-      }
-    }
-  }
-
-  found
 }
