@@ -310,7 +310,7 @@ test "a reply counts however long it took, as long as it meets a wish" {
 }
 
 // The reader's own replica has forgotten everything, and says so after 2ms.
-test "a slow reply replaces a staler answer that's in hand" {
+test "a slow reply is waited for, after one that had neither note nor age" {
   text = """
     writer lab
     mirror home
@@ -323,6 +323,30 @@ test "a slow reply replaces a staler answer that's in hand" {
     at 15s read ana quartz
     """
   expect endings(text) == "0 lab 4002 mounted"
+}
+
+// Home last heard from the lab as of 5s. That was fresh enough at the probe at 10s, but not now.
+test "a slow reply replaces a staler answer that's in hand" {
+  text = """
+    writer lab
+    mirror home
+    link lab home 2s
+    set jitter 0%
+    set sync 1000h
+    reader ana at home wants under 10s within 5s, any
+    at 0s edit lab quartz mounted
+    at 2s crash home for 1s
+    at 12s edit lab quartz cracked
+    at 16s read ana quartz
+    """
+  (home, any_notes) = (1, 1)
+  expect entries_of(parser.parse(text), 1).any(
+    entry => entry.at == 16_002
+      and entry.what is :reading(_, _, :disappointed(site, _, held))
+      and site == home
+      and held == any_notes
+  )
+  expect endings(text) == "0 lab 4002 cracked"
 }
 
 test "clocks that differ by more than the skew give a false label, which the audit finds" {
