@@ -100,14 +100,14 @@ fn Search.hurry(edit self, asked: Read, known: [Estimate], held: Rank?, now: Mil
 
   for _, edit contact in @contacts {
     if contact.latest.fall_back_at() > call.without_margin {
-      contact.latest.hurried_to = contact.latest.hurried_time(asked, call)
+      contact.latest.hurried_to = contact.latest.hurried_time(call)
     }
   }
 }
 
 // A stand-in is normally given its margin. But if the read has already fallen back to this request,
 // and its reply should come in time, it's disturbed as late as possible.
-fn Attempt.hurried_time(self, asked: Read, call: LastCall) -> Millis {
+fn Attempt.hurried_time(self, call: LastCall) -> Millis {
   is_in_time = @expected_at is some(time) and time <= call.without_margin
   if is_in_time and not @is_first_round { call.without_margin } else { call.with_margin }
 }
