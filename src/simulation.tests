@@ -1,4 +1,5 @@
 import ./feeds { Edit }
+import ./judge { check_reads, notes_seen, winner_at }
 import ./parser
 import ./scenario { Cue, Link, Percent, Person, Repeat, Settings, Site }
 import ./stories { entries_of, two_sites }
@@ -168,9 +169,9 @@ fn World.check_ages(self, made: [List<Edit>], retired: Set<SiteId>) {
 }
 
 // A reply that reached a reader, whatever the client then did with it.
-data Arrival { at: Millis, reply: Reply, was_read_open: Bool }
+pub data Arrival { at: Millis, reply: Reply, was_read_open: Bool }
 
-data Watched { entries: List<Entry>, arrivals: Map<(ReaderId, ReadId), List<Arrival>> }
+pub data Watched { entries: List<Entry>, arrivals: Map<(ReaderId, ReadId), List<Arrival>> }
 
 // Runs a scenario one event at a time, and expects that the saves come on time, that a replica
 // that's down holds just what it had saved, and that a retired one saves no edit.
@@ -235,175 +236,6 @@ fn watch(plan: Scenario, seed: u64) -> Watched {
   Watched { entries, arrivals }
 }
 
-// Returns the winner among the edits to `sample` that were made at or before `time`.
-fn winner_at(entries: [Entry], sample: Str, time: Millis) -> Edit? {
-  entries
-    .filter_map(entry => if entry.at <= time and entry.what is :edited(_, change, _) {
-      change
-    } else {
-      none
-    })
-    .filter(change => change.sample == sample)
-    .max_by(change => (change.version, change.writer))
-}
-
-// Returns the notes of `sample` that reader `id` saved or was handed in `entries`.
-fn notes_seen(entries: [Entry], id: ReaderId, sample: Str) -> List<Edit> {
-  entries
-    .filter_map(entry => match entry.what {
-      :reading(who, _, :met(_, delivery, _)) if who == id => delivery.note
-      :edited(_, change, author) if author == id => change
-      else => none
-    })
-    .filter(note => note.sample == sample)
-}
-
-fn is_behind(note: Edit?, seen: [Edit]) -> Bool {
-  shown = note else return not seen.is_empty()
-  seen.any(earlier => (earlier.version, earlier.writer) > (shown.version, shown.writer))
-}
-
-fn highest_met(ranked: [Wish], age: Millis?, delay: Millis, was_behind: Bool) -> Size? {
-  ranked.find_where(
-    wish => delay <= wish.within
-      and not (wish.is_steady and was_behind)
-      and (wish.under is none or (age is some(known) and known < (wish.under else 0)))
-  )
-}
-
-// Checks how a read ended against the replies that reached it, and not what its client said of
-// them.
-fn check_replies(plan: Scenario, arrivals: [Arrival], seen: [Edit], began: Entry, ended: Entry) {
-  :reading(id, _, ending) = ended.what else panic("a read's last entry is a step of it")
-  person = plan.readers[id]
-  sites = [person.site] + plan.neighbors(person.site)
-  label = if ending is :met(_, delivery, _) { delivery.rank } else { none }
-
-  // The label is as high as any reply could have had when it came, or at any time since.
-  for arrival in arrivals {
-    if arrival.reply.answer.note is none and arrival.age(plan, id, arrival.at) is none { continue }
-    was_behind = is_behind(arrival.reply.answer.note, seen)
-    for time in [arrival.at, ended.at] {
-      age = arrival.age(plan, id, time)
-      if highest_met(person.wishes, age, time - began.at, was_behind) is some(rank) {
-        expect label is some(given) and given <= rank
-      }
-    }
-  }
-
-  // What's handed over is the freshest of those that meet its wish, and what's said to have fallen
-  // short is the freshest of all. The sort is stable, so the first wins a tie.
-  by_freshness = arrivals.sorted_by(arrival => match arrival.age(plan, id, ended.at) {
-    some(age) => (0, age)
-    none => (if arrival.reply.answer.note is none { 2 } else { 1 }, 0)
-  })
-
-  if ending is :met(site, delivery, _) {
-    is_steady = person.wishes[delivery.rank].is_steady
-    best =
-      by_freshness.first_where(each => not (is_steady and is_behind(each.reply.answer.note, seen)))
-    expect best is some(arrival)
-      and sites[arrival.reply.source] == site
-      and arrival.reply.answer.note == delivery.note
-      and arrival.age(plan, id, ended.at) == delivery.evidence.age
-  } else if ending is :failed(_, some(closest)) {
-    expect by_freshness.first() is some(arrival)
-      and arrival.age(plan, id, ended.at) == closest.age
-      and closest.is_behind == is_behind(arrival.reply.answer.note, seen)
-  } else {
-    expect arrivals.is_empty()
-  }
-}
-
-// Returns the age that reader `id` has to assume for this reply, at the true time `now`. It's
-// unknown if it was below zero when the reply came.
-fn Arrival.age(self, plan: Scenario, id: ReaderId, now: Millis) -> Millis? {
-  on_arrival = @at + plan.readers[id].clock_offset + plan.settings.skew - try @reply.answer.as_of
-  if on_arrival < 0 { none } else { on_arrival + now - @at }
-}
-
-// Checks one read against the spec's words. With clocks that differ by more than the skew, a label
-// still has to follow from its evidence, but the notes may be older than it says.
-fn check_read(plan: Scenario, watched: Watched, began: Entry, is_within_skew: Bool = true) {
-  :reading(id, read_id, :began(sample)) = began.what else return
-  entries = watched.entries
-  ranked = plan.readers[id].wishes
-  steps = entries.filter_map(entry => match entry.what {
-    :reading(who, which, step) if who == id and which == read_id => (entry.at, step)
-    else => none
-  })
-
-  expect steps.count(((_, step)) => step is :met(_, _, _) | :failed(_, _)) == 1
-  (ended_at, ending) = steps[steps.size - 1]
-  ended = Entry { at: ended_at, what: :reading(id, read_id, ending) }
-  earlier = entries[..(entries.find(began) else panic("a read begins in its own run"))]
-  seen: List<Edit> = if ranked.any(wish => wish.is_steady) {
-    notes_seen(earlier, id, sample)
-  } else {
-    []
-  }
-
-  // Only a read that met its first wish may end before its last millisecond does.
-  is_best = ending is :met(_, delivery, _) and delivery.rank == 0
-  arrivals = (watched.arrivals.get((id, read_id)) else []).filter(
-    arrival => arrival.was_read_open or (arrival.at == ended_at and not is_best)
-  )
-
-  check_replies(plan, arrivals, seen, began, ended)
-
-  delay = ended_at - began.at
-  longest = ranked.map(wish => wish.within).max() else 0
-  if ending is :met(_, delivery, finding) {
-    expect delivery.evidence.delay == delay
-    if is_within_skew { expect finding.is_kept }
-    was_behind = is_behind(delivery.note, seen)
-    expect delivery.evidence.is_behind == was_behind
-    expect delivery.rank == highest_met(ranked, delivery.evidence.age, delay, was_behind)
-    if ranked[delivery.rank].is_steady {
-      expect seen.all(
-        before => delivery.note is some(note) and (note == before or note.beats(before))
-      )
-    }
-
-    expect delivery.note is not none or delivery.evidence.age is not none
-    if delivery.note is some(note) {
-      expect note.sample == sample
-        and entries.any(entry => entry.what is :edited(_, made, _) and made == note)
-    }
-
-    if is_within_skew
-        and ranked[delivery.rank].under is some(limit)
-        and winner_at(entries, sample, ended_at - limit) is some(due) {
-      expect delivery.note is some(note)
-        and (note.version, note.writer) >= (due.version, due.writer)
-    }
-
-    if is_within_skew
-        and delivery.evidence.age is some(age)
-        and winner_at(entries, sample, ended_at - age - 1) is some(due) {
-      expect delivery.note is some(note)
-        and (note.version, note.writer) >= (due.version, due.writer)
-    }
-  } else {
-    expect ending is :failed(waited, _) and waited == delay and delay == longest
-
-    // It gave every replica at least half of that time to answer.
-    home = plan.readers[id].site
-    for site in [home] + plan.neighbors(home) {
-      expect steps.any(
-        ((at, step)) => step is :asked(asked, _) and asked == site and at - began.at <= longest / 2
-      )
-    }
-  }
-
-  // A reply that met a lower wish than was hoped for is the least that the read ends with.
-  for (_, step) in steps {
-    if step is :disappointed(_, _, some(held)) {
-      expect ending is :met(_, delivery, _) and delivery.rank <= held
-    }
-  }
-}
-
 test "every promise is kept, whatever is lost or crashes, and all sites agree afterward" (
   drawn: DrawnWishes,
   offsets: [Offset; 8],
@@ -436,7 +268,7 @@ fn check_trouble_and_calm(take plan: Scenario, at: Millis, seed: u64) {
   watched = watch(plan, seed)
   entries = watched.entries
   expect entries == entries_of(plan, seed)
-  for entry in entries { check_read(plan, watched, entry) }
+  check_reads(plan, watched)
 
   for sample in Sample.all {
     winner = winner_at(entries, sample.name, calm_at)
@@ -505,8 +337,7 @@ test "every promise is kept when replies take seconds, and a reader has no repli
     })
   }
 
-  watched = watch(plan, seed)
-  for entry in watched.entries { check_read(plan, watched, entry) }
+  check_reads(plan, watch(plan, seed))
 }
 
 fn shown_age(step: ReadStep) -> Millis? {
@@ -540,8 +371,8 @@ test "however wrong the clocks are, labels follow from the evidence and no age i
   }
 
   watched = watch(plan, seed)
+  check_reads(plan, watched, is_within_skew: false)
   for entry in watched.entries {
-    check_read(plan, watched, entry, is_within_skew: false)
     if entry.what is :reading(_, _, step) and shown_age(step) is some(age) { expect age >= 0 }
   }
 }
@@ -577,8 +408,8 @@ test "readers who keep writing and reading one note never go backward, however w
   }
 
   watched = watch(plan, seed)
+  check_reads(plan, watched, is_within_skew: false)
   for index, entry in watched.entries {
-    check_read(plan, watched, entry, is_within_skew: false)
     if entry.what is :edited(_, change, some(id)) {
       expect notes_seen(watched.entries[..index], id, change.sample)
         .all(seen => change.version > seen.version)
@@ -618,8 +449,7 @@ test "every promise is kept when replies come in the same millisecond" (
     plan.script.push(Cue { at, repeat, deed: :look_up(id, "quartz") })
   }
 
-  watched = watch(plan, seed)
-  for entry in watched.entries { check_read(plan, watched, entry) }
+  check_reads(plan, watch(plan, seed))
 }
 
 type Downtime = Int where 1 <= it <= 6900
