@@ -90,6 +90,17 @@ fn add_script(edit plan: Scenario, script: DrawnScript) -> Millis {
   at
 }
 
+fn add_repeats(edit plan: Scenario, take deed: Deed, first: Millis, period: Millis, last: Millis) {
+  plan.script.push(Cue { at: first, repeat: Repeat { period, last }, deed })
+}
+
+// All four readers read quartz at the same instants, from the start until `last`.
+fn add_regular_reads(edit plan: Scenario, period: Millis, last: Millis) {
+  for id in 0..4 {
+    add_repeats(edit plan, :look_up(id, "quartz"), first: 0, period, last)
+  }
+}
+
 test "every promise is kept, whatever is lost or crashes, and all sites agree afterward" (
   drawn: DrawnWishes,
   offsets: [Offset; 8],
@@ -103,15 +114,11 @@ test "every promise is kept, whatever is lost or crashes, and all sites agree af
 
 // `at` is when the last of the trouble in `plan` begins.
 fn check_trouble_and_calm(take plan: Scenario, at: Millis, seed: u64) {
-  // All the readers also read at the same instants, through the trouble and once it's over.
+  add_regular_reads(edit plan, period: 3100, last: at + 20_000)
+
+  // Once it's over, a patient reader at each site reads every sample.
   calm_at = at + 40_000
   for id in 0..4 {
-    plan.script.push(Cue {
-      at: 0,
-      repeat: Repeat { period: 3100, last: at + 20_000 },
-      deed: :look_up(id, "quartz"),
-    })
-
     patient = Wish { under: 10_000, within: 5000 }
     plan.readers.push(Person { name: "patient{id}", site: id, wishes: [patient] })
     for sample in Sample.all {
@@ -151,12 +158,8 @@ test "every promise is kept when writers retire with edits that haven't got out"
   for turn, (time, outage) in retirements {
     site = (remaining + 1 + turn) % 3
     at = 100 * time
-    plan.script.push(Cue {
-      at,
-      repeat: Repeat { period: 1000, last: at + 100 * outage + 1000 },
-      deed: :site_edit(site, "quartz", "by site{site}"),
-    })
-
+    deed: Deed = :site_edit(site, "quartz", "by site{site}")
+    add_repeats(edit plan, deed, first: at, period: 1000, last: at + 100 * outage + 1000)
     plan.script.push(Cue { at, deed: :crash(site, 100 * outage) })
     plan.script.push(Cue { at, deed: :retire(site) })
     last = max(last, at)
@@ -183,13 +186,7 @@ test "every promise is kept when replies take seconds, and a reader has no repli
 
   end = add_script(edit plan, script) + 40_000
   plan.script.push(Cue { at: end / 2, deed: :crash(absent, end) })
-  for id in 0..4 {
-    plan.script.push(Cue {
-      at: 0,
-      repeat: Repeat { period: 6100, last: end },
-      deed: :look_up(id, "quartz"),
-    })
-  }
+  add_regular_reads(edit plan, period: 6100, last: end)
 
   check_reads(plan, watch(plan, seed))
 }
@@ -216,13 +213,7 @@ test "however wrong the clocks are, labels follow from the evidence and no age i
   for edit person in plan.readers { person.clock_offset *= stretch }
 
   end = add_script(edit plan, script) + 20_000
-  for id in 0..4 {
-    plan.script.push(Cue {
-      at: 0,
-      repeat: Repeat { period: 3100, last: end },
-      deed: :look_up(id, "quartz"),
-    })
-  }
+  add_regular_reads(edit plan, period: 3100, last: end)
 
   watched = watch(plan, seed)
   check_reads(plan, watched, is_within_skew: false)
@@ -245,19 +236,10 @@ test "readers who keep writing and reading one note never go backward, however w
   // Each reader writes at two sites, and her reads often overlap.
   last = add_script(edit plan, script) + 5000
   for id in 0..4 {
-    plan.script.push(Cue {
-      at: 0,
-      repeat: Repeat { period: 1300, last },
-      deed: :look_up(id, "quartz"),
-    })
-
+    add_repeats(edit plan, :look_up(id, "quartz"), first: 0, period: 1300, last)
     for turn in 0..2 {
       deed: Deed = :reader_write(id, (id + turn) % 3, "quartz", "by reader{id}")
-      plan.script.push(Cue {
-        at: 900 * id + 400 * turn,
-        repeat: Repeat { period: 4700, last },
-        deed,
-      })
+      add_repeats(edit plan, deed, first: 900 * id + 400 * turn, period: 4700, last)
     }
   }
 
@@ -292,15 +274,10 @@ test "every promise is kept when replies come in the same millisecond" (
   _ = add_script(edit plan, script)
   for id in 0..4 {
     at = 5000 + 10_000 * id
-    repeat = Repeat { period: 900, last: at + 9000 }
     plan.script.push(Cue { at, deed: :crash(id, 9000) })
-    plan.script.push(Cue {
-      at,
-      repeat,
-      deed: :reader_write(id, (id + 1) % 3, "quartz", "by reader{id}"),
-    })
-
-    plan.script.push(Cue { at, repeat, deed: :look_up(id, "quartz") })
+    write: Deed = :reader_write(id, (id + 1) % 3, "quartz", "by reader{id}")
+    add_repeats(edit plan, write, first: at, period: 900, last: at + 9000)
+    add_repeats(edit plan, :look_up(id, "quartz"), first: at, period: 900, last: at + 9000)
   }
 
   check_reads(plan, watch(plan, seed))
@@ -317,11 +294,6 @@ test "a replica whose crashes keep step with its saves holds just what it should
 ) {
   var plan = ring(drawn, [0; 8])
   last = add_script(edit plan, script) + 30_000
-  plan.script.push(Cue {
-    at: 0,
-    repeat: Repeat { period: plan.settings.save, last },
-    deed: :crash(site, downtime),
-  })
-
+  add_repeats(edit plan, :crash(site, downtime), first: 0, period: plan.settings.save, last)
   _ = watch(plan, seed)
 }
