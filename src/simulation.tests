@@ -1,3 +1,5 @@
+// The checks that have to look inside the simulator: two tests of its audit, and `watch`. Runs that
+// are written by hand are in src/stories.tests, and generated ones in src/rings.tests.
 import ./feeds { Edit }
 import ./parser
 import ./stories { two_sites }
@@ -37,16 +39,51 @@ test "the audit keeps its own record of what a reader had saved or been handed w
   expect world.believes(1, none) and not world.believes(3, none)
 }
 
+// A reply that reached a reader, whatever the client then did with it.
+pub data Arrival { at: Millis, reply: Reply, was_read_open: Bool }
+
+pub data Watched {
+  entries: List<Entry> = [],
+  arrivals: Map<(ReaderId, ReadId), List<Arrival>> = Map(),
+}
+
+// Runs a scenario one event at a time, and checks the replicas after each one. Returns what
+// src/judge.tests needs to check the reads.
+pub fn watch(plan: Scenario, seed: u64) -> Watched {
+  var world = World.new(plan, seed), watched = Watched {}
+  var disks = List.filled_by(plan.sites.size, site => Disk { site, saved: world.holdings(site) })
+  var writers = Writers { made: List.filled(plan.sites.count(site => site.is_writer), []) }
+  while not world.is_over() {
+    next = copy (world.agenda.peek() else panic("timers keep the agenda from emptying"))
+    watched.record_arrival(world, next)
+    if next.event is :save_timer(site) { disks[site].follow_save_timer(world, next.order.0) }
+
+    told = watched.entries.size
+    world.step(entry => watched.entries.push(entry))
+    if next.event is :reach_replica(site, :news(_)) { disks[site].follow_news(world) }
+    for entry in watched.entries[told..] {
+      for edit disk in disks { disk.follow_entry(world, entry) }
+      writers.follow_entry(plan, disks, entry)
+    }
+
+    writers.check_vouching(world)
+    if not writers.retired.is_empty() { writers.check_ages(world) }
+    for disk in disks { disk.check(world) }
+  }
+
+  watched
+}
+
+// Call this before `next` is handled, as a reply may end its read.
+fn Watched.record_arrival(edit self, world: World, next: Scheduled) {
+  :reach_reader(id, :answer(request, reply)) = next.event else return
+  was_read_open = world.open_reads.has((id, request.id))
+  arrival = Arrival { at: next.order.0, reply, was_read_open }
+  @arrivals.get_or_insert((id, request.id), []).push(arrival)
+}
+
 // How many edits a replica holds from one writer, and the time of its latest news from that writer.
 data Holding { count: Size = 0, through: Millis? = none }
-
-// What a site should have on its disk, worked out from the events alone.
-data Disk {
-  saved: List<Holding>,
-  save_tick_at: Millis? = none,
-  down_until: Millis = 0,
-  has_missed_save: Bool = false,
-}
 
 fn World.holdings(self, site: SiteId) -> List<Holding> {
   @servers[site].replica.feeds.map(feed => Holding {
@@ -55,99 +92,87 @@ fn World.holdings(self, site: SiteId) -> List<Holding> {
   })
 }
 
+// What a site should have on its disk, worked out from the events alone.
+data Disk {
+  site: SiteId,
+  saved: List<Holding>,
+  save_tick_at: Millis? = none,
+  down_until: Millis = 0,
+  has_missed_save: Bool = false,
+}
+
+fn Disk.is_down(self, now: Millis) -> Bool { now < @down_until }
+
+fn Disk.follow_save_timer(edit self, world: World, now: Millis) {
+  if @save_tick_at is some(last) { expect now == last + world.plan.settings.save }
+  @save_tick_at = now
+  if @is_down(now) { @has_missed_save = true } else { @saved = world.holdings(@site) }
+}
+
+fn Disk.follow_news(edit self, world: World) {
+  if @has_missed_save and not @is_down(world.now) {
+    @saved = world.holdings(@site)
+    @has_missed_save = false
+  }
+}
+
+fn Disk.follow_entry(edit self, world: World, entry: Entry) {
+  match entry.what {
+    :crashed(site, length) if site == @site => @down_until = max(@down_until, entry.at + length)
+    :edited(site, change, _) if site == @site => {
+      @saved[change.writer] = world.holdings(site)[change.writer]
+    }
+    else => {}
+  }
+}
+
+// Expects that no save is overdue, and that a replica that's down holds just what it had saved.
+fn Disk.check(self, world: World) {
+  expect world.now - (@save_tick_at else 0) <= world.plan.settings.save
+  if @is_down(world.now) { expect world.holdings(@site) == @saved }
+}
+
+// Each writer's edits so far, and which have retired. The writers have to be the first sites.
+data Writers { made: List<List<Edit>>, retired: Set<SiteId> = Set() }
+
+// Expects that an edit goes by its site's clock, that a retired site saves none, and that a refusal
+// gives the true reason.
+fn Writers.follow_entry(edit self, plan: Scenario, disks: [Disk], entry: Entry) {
+  match entry.what {
+    :edited(site, change, _) => {
+      expect change.made_at == entry.at + plan.sites[site].clock_offset
+      expect not @retired.has(site)
+      @made[change.writer].push(change)
+    }
+    :edit_refused(site, _, :retired) => expect @retired.has(site)
+    :edit_refused(site, _, :down) => expect not @retired.has(site) and disks[site].is_down(entry.at)
+    :retired(site) => _ = @retired.add(site)
+    else => {}
+  }
+}
+
 // Expects what the proofs take for granted of the simulator: that no replica vouches for a time
-// that a writer's clock hasn't reached, or for an edit that it lacks. `made` has each writer's
-// edits.
-fn World.check_vouching(self, made: [List<Edit>]) {
-  writers = @plan.sites.filter(site => site.is_writer)
-  for server in @servers {
+// that a writer's clock hasn't reached, or for an edit that it lacks.
+fn Writers.check_vouching(self, world: World) {
+  for server in world.servers {
     for writer, feed in server.replica.feeds {
       through = feed.through else continue
-      expect through <= @now + writers[writer].clock_offset
-      if made[writer].get(feed.edits.size) is some(lacking) { expect lacking.made_at >= through }
+      expect through <= world.now + world.plan.sites[writer].clock_offset
+      if @made[writer].get(feed.edits.size) is some(lacking) { expect lacking.made_at >= through }
     }
   }
 }
 
 // Expects each replica to go by its oldest news, apart from that of a retired writer whose edits it
-// holds in full. `retired` has sites, and the writers are the first sites.
-fn World.check_ages(self, made: [List<Edit>], retired: Set<SiteId>) {
-  for server in @servers {
+// holds in full.
+fn Writers.check_ages(self, world: World) {
+  for server in world.servers {
+    held = server.replica.feeds
     times = List
-      .filled_by(made.size, writer => Size(writer))
-      .filter(
-        writer => not retired.has(writer) or server.replica.feeds[writer].edits != made[writer]
-      )
-      .map(writer => server.replica.feeds[writer].through)
+      .filled_by(@made.size, writer => Size(writer))
+      .filter(writer => not @retired.has(writer) or held[writer].edits != @made[writer])
+      .map(writer => held[writer].through)
     oldest = if times.has(none) { none } else { times.filter_map(time => time).min() }
     expect server.replica.as_of() == oldest
   }
-}
-
-// A reply that reached a reader, whatever the client then did with it.
-pub data Arrival { at: Millis, reply: Reply, was_read_open: Bool }
-
-pub data Watched { entries: List<Entry>, arrivals: Map<(ReaderId, ReadId), List<Arrival>> }
-
-// Runs a scenario one event at a time, and expects that the saves come on time, that a replica
-// that's down holds just what it had saved, and that a retired one saves no edit.
-pub fn watch(plan: Scenario, seed: u64) -> Watched {
-  var world = World.new(plan, seed), entries = List<Entry>()
-  var arrivals = Map<(ReaderId, ReadId), List<Arrival>>()
-  var disks = List.filled_by(plan.sites.size, site => Disk { saved: world.holdings(site) })
-  var made = List.filled(plan.sites.count(site => site.is_writer), List<Edit>())
-  var retired = Set<SiteId>()
-  while not world.is_over() {
-    next = copy (world.agenda.peek() else panic("timers keep the agenda from emptying"))
-    now = next.order.0
-    if next.event is :save_timer(site) {
-      if disks[site].save_tick_at is some(last) { expect now == last + plan.settings.save }
-      disks[site].save_tick_at = now
-      if now >= disks[site].down_until {
-        disks[site].saved = world.holdings(site)
-      } else {
-        disks[site].has_missed_save = true
-      }
-    } else if next.event is :reach_reader(id, :answer(request, reply)) {
-      was_read_open = world.open_reads.has((id, request.id))
-      arrivals.get_or_insert((id, request.id), []).push(Arrival { at: now, reply, was_read_open })
-    }
-
-    told = entries.size
-    world.step(entry => entries.push(entry))
-    if next.event is :reach_replica(site, :news(_))
-        and now >= disks[site].down_until
-        and disks[site].has_missed_save {
-      disks[site].saved = world.holdings(site)
-      disks[site].has_missed_save = false
-    }
-
-    for entry in entries[told..] {
-      if entry.what is :crashed(site, length) {
-        disks[site].down_until = max(disks[site].down_until, now + length)
-      } else if entry.what is :edited(site, change, _) {
-        disks[site].saved[change.writer] = world.holdings(site)[change.writer]
-        expect change.made_at == now + plan.sites[site].clock_offset
-        expect not retired.has(site)
-        made[change.writer].push(change)
-      } else if entry.what is :edit_refused(site, _, refusal) {
-        expect if retired.has(site) {
-          refusal == :retired
-        } else {
-          refusal == :down and now < disks[site].down_until
-        }
-      } else if entry.what is :retired(site) {
-        _ = retired.add(site)
-      }
-    }
-
-    world.check_vouching(made)
-    if not retired.is_empty() { world.check_ages(made, retired) }
-    for site, disk in disks {
-      expect now - (disk.save_tick_at else 0) <= plan.settings.save
-      if now < disk.down_until { expect world.holdings(site) == disk.saved }
-    }
-  }
-
-  Watched { entries, arrivals }
 }
