@@ -1,0 +1,87 @@
+// Replies that reach a read in the same millisecond.
+import server/scenarios
+import ../main { expect_timeline }
+
+with scenarios
+
+test "a reply on the fallback's deadline doesn't shut out a better one" {
+  scenario = """
+    mirror cloud
+    writer lab
+    mirror home
+    link home lab 200ms
+    link home cloud 200ms
+    link lab cloud 10ms
+    set jitter 0%
+    set sync 24h
+    reader ana at home wants steady any within 500ms, any within 400ms
+    at 1s crash home for 1h
+    at 2s crash cloud for 1s
+    at 1m write ana lab quartz do not thaw
+    at 1m read ana quartz
+    """
+  expect_timeline(scenario, """
+    00:01.000  home       crashes for 1h
+    00:02.000  cloud      crashes for 1s
+    00:03.000  cloud      restarts from its last save
+    01:00.000  lab        saves quartz for ana: "do not thaw"
+    01:00.000  ana #1     reads quartz
+    01:00.000  ana #1       asks cloud, expecting wish 1 (age 47.39s, delay 400ms)
+    01:00.000  ana #1       asks lab, expecting wish 1 (age 200ms, delay 400ms)
+    01:00.250  ana #1       asks home, though it has been silent
+    01:00.262  ana #1       has no reply from home in time
+    01:00.375  ana #1       asks home, though it has been silent
+    01:00.387  ana #1       has no reply from home in time
+    01:00.400  ana #1       is disappointed by cloud: wish 2 (age 57.39s, delay 400ms, behind)
+    01:00.400  ana #1     MET wish 1, any steady notes within 500ms, from lab (age 200ms, delay 400ms): "do not thaw"
+
+    reader  promise met                       reads  slowest
+    ana     1. any steady notes within 500ms      1    400ms
+    ana     2. any notes within 400ms             0        -
+    ana     none: the read failed                 0        -
+
+    network: 0 of 45 messages lost
+    audit: 0 of 1 labels false
+    """)
+}
+
+test "a reply that's about to be too old doesn't shut out a better one" {
+  scenario = """
+    mirror cloud
+    writer lab
+    mirror home
+    link home lab 200ms
+    link home cloud 200ms
+    link lab cloud 10ms
+    set jitter 0%
+    set sync 24h
+    reader ana at home wants steady any within 405ms, under 58391ms within 405ms
+    at 1s crash home for 1h
+    at 2s crash cloud for 1s
+    at 1m write ana lab quartz do not thaw
+    at 61s read ana quartz
+    """
+  expect_timeline(scenario, """
+    00:01.000  home       crashes for 1h
+    00:02.000  cloud      crashes for 1s
+    00:03.000  cloud      restarts from its last save
+    01:00.000  lab        saves quartz for ana: "do not thaw"
+    01:01.000  ana #1     reads quartz
+    01:01.000  ana #1       asks cloud, expecting wish 1 (age 57.39s, delay 400ms)
+    01:01.000  ana #1       asks lab, expecting wish 1 (age 200ms, delay 400ms)
+    01:01.202  ana #1       asks home, though it has been silent
+    01:01.214  ana #1       has no reply from home in time
+    01:01.303  ana #1       asks home, though it has been silent
+    01:01.315  ana #1       has no reply from home in time
+    01:01.400  ana #1       is disappointed by cloud: wish 2 (age 58.39s, delay 400ms, behind)
+    01:01.400  ana #1     MET wish 1, any steady notes within 405ms, from lab (age 200ms, delay 400ms): "do not thaw"
+
+    reader  promise met                              reads  slowest
+    ana     1. any steady notes within 405ms             1    400ms
+    ana     2. notes under 58.391s old within 405ms      0        -
+    ana     none: the read failed                        0        -
+
+    network: 0 of 45 messages lost
+    audit: 0 of 1 labels false
+    """)
+}
