@@ -1,6 +1,7 @@
 // Ages that are unknown, or that a wrong clock has spoiled.
 import server/scenarios
 import ../main { expect_timeline }
+import ./setups { scripted_pulls }
 
 with scenarios
 
@@ -41,8 +42,7 @@ test "a note of unknown age replaces a reply that had neither" {
     writer osaka
     mirror home
     link lab home 100ms
-    set jitter 0%
-    set sync 24h
+    {scripted_pulls}
     reader ana at home wants under 1m within 500ms, any
     at 1s edit lab quartz do not thaw
     at 2s read ana quartz

@@ -1,6 +1,7 @@
 // What a replica keeps through a crash, and what it forgets.
 import server/scenarios
 import ../main { expect_timeline }
+import ./setups { scripted_pulls }
 
 with scenarios
 
@@ -43,8 +44,7 @@ test "a replica that was down for a save makes it up after its first news" {
     writer lab
     mirror home
     link lab home 100ms
-    set jitter 0%
-    set sync 24h
+    {scripted_pulls}
     reader ana at home wants any within 50ms
     at 1s edit lab quartz mounted
     at 2s crash home for 30s

@@ -1,6 +1,7 @@
 // Writers that retire.
 import server/scenarios
 import ../main { expect_timeline }
+import ./setups { scripted_pulls }
 
 with scenarios
 
@@ -9,8 +10,7 @@ test "a writer that retires while it's down stops aging the notes, as replies th
     writer lab
     writer osaka
     link lab osaka 100ms
-    set jitter 0%
-    set sync 24h
+    {scripted_pulls}
     reader ana at lab wants under 10s within 500ms, any
     at 1s edit osaka quartz mounted
     at 2s crash lab for 1s
@@ -52,8 +52,7 @@ test "a replica that's cut off knows of a retirement, and goes by the writers th
     writer osaka
     mirror home
     link lab home 100ms
-    set jitter 0%
-    set sync 24h
+    {scripted_pulls}
     reader ana at home wants under 20s within 50ms, any within 50ms
     at 1s edit lab quartz mounted
     at 2s crash home for 1s
@@ -97,8 +96,7 @@ test "a retired site refuses edits and writes, up or down, and retiring it again
   scenario = """
     writer lab
     writer osaka
-    set jitter 0%
-    set sync 24h
+    {scripted_pulls}
     reader ana at osaka wants steady any
     at 1s write ana osaka quartz mounted
     at 1s retire osaka
@@ -140,8 +138,7 @@ test "a retired site passes news on, and its notes still win" {
     mirror home
     link lab osaka 100ms
     link osaka home 20ms
-    set jitter 0%
-    set sync 24h
+    {scripted_pulls}
     reader bo at home wants under 1m within 500ms
     at 1s edit lab quartz mounted
     at 1s edit osaka quartz cracked
@@ -186,8 +183,7 @@ test "a replica that's down knows of a retirement, and a crash doesn't undo it" 
     writer osaka
     writer lund
     link lab osaka 100ms
-    set jitter 0%
-    set sync 24h
+    {scripted_pulls}
     reader ana at lab wants under 1m within 100ms, any within 100ms
     at 1s edit lab quartz mounted
     at 2s crash osaka for 1h

@@ -1,27 +1,17 @@
 // Asking a replica again, with an answer in hand.
 import server/scenarios
-import ../main { expect_timeline }
+import ./setups { expect_with_stale_home }
 
 with scenarios
 
 test "with an answer in hand, a late replica is asked again, and its first reply still counts" {
-  scenario = """
-    writer lab
-    mirror home
-    link lab home 100ms
-    set jitter 0%
-    set sync 24h
+  lines = """
     reader ana at home wants steady any within 5s, any
-    at 1s edit lab quartz mounted
-    at 2s crash home for 1s
     at 11s write ana lab quartz do not thaw
     at 12s slow lab home by 200ms for 5ms
     at 12s read ana quartz
     """
-  expect_timeline(scenario, """
-    00:01.000  lab        saves quartz: "mounted"
-    00:02.000  home       crashes for 1s
-    00:03.000  home       restarts from its last save
+  expect_with_stale_home("100ms", lines, """
     00:11.000  lab        saves quartz for ana: "do not thaw"
     00:12.000  network    slows the link between lab and home by 200ms for 5ms
     00:12.000  ana #1     reads quartz
@@ -43,23 +33,13 @@ test "with an answer in hand, a late replica is asked again, and its first reply
 }
 
 test "with an answer in hand, a read waits through a pause to repeat a lost request" {
-  scenario = """
-    writer lab
-    mirror home
-    link lab home 20ms
-    set jitter 0%
-    set sync 24h
+  lines = """
     reader ana at home wants steady any within 5s, any
-    at 1s edit lab quartz mounted
-    at 2s crash home for 1s
     at 11s write ana lab quartz do not thaw
     at 12s cut lab home for 5ms
     at 12s read ana quartz
     """
-  expect_timeline(scenario, """
-    00:01.000  lab        saves quartz: "mounted"
-    00:02.000  home       crashes for 1s
-    00:03.000  home       restarts from its last save
+  expect_with_stale_home("20ms", lines, """
     00:11.000  lab        saves quartz for ana: "do not thaw"
     00:12.000  network    cuts the link between lab and home for 5ms
     00:12.000  ana #1     reads quartz
@@ -81,24 +61,14 @@ test "with an answer in hand, a read waits through a pause to repeat a lost requ
 }
 
 test "with an answer in hand, a read gives up on a replica that has missed twice" {
-  scenario = """
-    writer lab
-    mirror home
-    link lab home 20ms
-    set jitter 0%
-    set sync 24h
+  lines = """
     reader ana at home wants steady any within 5s, any
-    at 1s edit lab quartz mounted
-    at 2s crash home for 1s
     at 11s write ana lab quartz do not thaw
     at 12s crash lab for 1h
     at 12s read ana quartz
     at 13s read ana quartz
     """
-  expect_timeline(scenario, """
-    00:01.000  lab        saves quartz: "mounted"
-    00:02.000  home       crashes for 1s
-    00:03.000  home       restarts from its last save
+  expect_with_stale_home("20ms", lines, """
     00:11.000  lab        saves quartz for ana: "do not thaw"
     00:12.000  lab        crashes for 1h
     00:12.000  ana #1     reads quartz
@@ -125,23 +95,13 @@ test "with an answer in hand, a read gives up on a replica that has missed twice
 }
 
 test "the answer in hand is handed over before it lapses, though a replica was asked again" {
-  scenario = """
-    writer lab
-    mirror home
-    link lab home 20ms
-    set jitter 0%
-    set sync 24h
+  lines = """
     reader ana at home wants steady any within 5s, any within 120ms
-    at 1s edit lab quartz mounted
-    at 2s crash home for 1s
     at 11s write ana lab quartz do not thaw
     at 12s cut lab home for 5ms
     at 12s read ana quartz
     """
-  expect_timeline(scenario, """
-    00:01.000  lab        saves quartz: "mounted"
-    00:02.000  home       crashes for 1s
-    00:03.000  home       restarts from its last save
+  expect_with_stale_home("20ms", lines, """
     00:11.000  lab        saves quartz for ana: "do not thaw"
     00:12.000  network    cuts the link between lab and home for 5ms
     00:12.000  ana #1     reads quartz

@@ -1,25 +1,30 @@
 // Replies that reach a read in the same millisecond.
 import server/scenarios
 import ../main { expect_timeline }
+import ./setups { scripted_pulls }
 
 with scenarios
 
-test "a reply on the fallback's deadline doesn't shut out a better one" {
-  scenario = """
+// Home is down, and the cloud's reply, which is behind, comes just before the lab's, after 400ms.
+fn tied_replies(wanted: Str, read_at: Str) -> Text {
+  """
     mirror cloud
     writer lab
     mirror home
     link home lab 200ms
     link home cloud 200ms
     link lab cloud 10ms
-    set jitter 0%
-    set sync 24h
-    reader ana at home wants steady any within 500ms, any within 400ms
+    {scripted_pulls}
+    reader ana at home wants {wanted}
     at 1s crash home for 1h
     at 2s crash cloud for 1s
     at 1m write ana lab quartz do not thaw
-    at 1m read ana quartz
+    at {read_at} read ana quartz
     """
+}
+
+test "a reply on the fallback's deadline doesn't shut out a better one" {
+  scenario = tied_replies("steady any within 500ms, any within 400ms", read_at: "1m")
   expect_timeline(scenario, """
     00:01.000  home       crashes for 1h
     00:02.000  cloud      crashes for 1s
@@ -46,21 +51,7 @@ test "a reply on the fallback's deadline doesn't shut out a better one" {
 }
 
 test "a reply that's about to be too old doesn't shut out a better one" {
-  scenario = """
-    mirror cloud
-    writer lab
-    mirror home
-    link home lab 200ms
-    link home cloud 200ms
-    link lab cloud 10ms
-    set jitter 0%
-    set sync 24h
-    reader ana at home wants steady any within 405ms, under 58391ms within 405ms
-    at 1s crash home for 1h
-    at 2s crash cloud for 1s
-    at 1m write ana lab quartz do not thaw
-    at 61s read ana quartz
-    """
+  scenario = tied_replies("steady any within 405ms, under 58391ms within 405ms", read_at: "61s")
   expect_timeline(scenario, """
     00:01.000  home       crashes for 1h
     00:02.000  cloud      crashes for 1s

@@ -1,6 +1,7 @@
 // When a read with nothing in hand asks a stand-in.
 import server/scenarios
 import ../main { expect_timeline }
+import ./setups { scripted_pulls }
 
 with scenarios
 
@@ -9,8 +10,7 @@ test "a reader asks her own replica at once, if her short wish leaves no margin"
     writer lab
     writer home
     link lab home 200ms
-    set jitter 0%
-    set sync 24h
+    {scripted_pulls}
     reader ana at home wants under 1m within 5s, any within 10ms
     at 1s edit home quartz mounted
     at 2s crash lab for 1s

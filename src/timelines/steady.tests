@@ -1,6 +1,7 @@
 // Steady wishes, and the marks that they go by.
 import server/scenarios
 import ../main { expect_timeline }
+import ./setups { expect_with_stale_home, scripted_pulls }
 
 with scenarios
 
@@ -9,8 +10,7 @@ test "a reader's write beats her last one, though that was saved by a clock that
     writer lab
     writer home
     link lab home 100ms
-    set jitter 0%
-    set sync 24h
+    {scripted_pulls}
     set save 24h
     set skew 5s
     clock lab ahead 5s
@@ -39,27 +39,16 @@ test "a reader's write beats her last one, though that was saved by a clock that
 }
 
 test "a steady reader gets her own edit, and a reader with no steady wish is never behind" {
-  scenario = """
-    writer lab
-    mirror home
-    link lab home 100ms
-    set jitter 0%
-    set sync 24h
-    set save 24h
+  lines = """
     reader ana at home wants steady under 1m within 500ms, any
     reader bo at home wants under 1m within 500ms, any
-    at 1s edit lab quartz mounted
-    at 2s crash home for 1s
     at 11s write bo lab quartz annealed
     at 12s write ana lab quartz do not thaw
     at 13s read ana quartz
     at 14s read bo quartz
     at 15s read ana topaz
     """
-  expect_timeline(scenario, """
-    00:01.000  lab        saves quartz: "mounted"
-    00:02.000  home       crashes for 1s
-    00:03.000  home       restarts from its last save
+  expect_with_stale_home("100ms", lines, """
     00:11.000  lab        saves quartz for bo: "annealed"
     00:12.000  lab        saves quartz for ana: "do not thaw"
     00:13.000  ana #1     reads quartz
@@ -88,17 +77,9 @@ test "a steady reader gets her own edit, and a reader with no steady wish is nev
 }
 
 test "a reply that's behind meets a lower wish or none, and a refused write leaves no mark" {
-  scenario = """
-    writer lab
-    mirror home
-    link lab home 100ms
-    set jitter 0%
-    set sync 24h
-    set save 24h
+  lines = """
     reader ana at home wants steady any within 500ms, any
     reader bo at home wants steady any within 500ms
-    at 1s edit lab quartz mounted
-    at 2s crash home for 1s
     at 11s write ana lab quartz cracked
     at 11s write bo lab topaz do not thaw
     at 12s crash lab for 1m
@@ -107,10 +88,7 @@ test "a reply that's behind meets a lower wish or none, and a refused write leav
     at 15s read bo topaz
     at 16s read ana beryl
     """
-  expect_timeline(scenario, """
-    00:01.000  lab        saves quartz: "mounted"
-    00:02.000  home       crashes for 1s
-    00:03.000  home       restarts from its last save
+  expect_with_stale_home("100ms", lines, """
     00:11.000  lab        saves quartz for ana: "cracked"
     00:11.000  lab        saves topaz for bo: "do not thaw"
     00:12.000  lab        crashes for 1m
@@ -145,26 +123,15 @@ test "a reply that's behind meets a lower wish or none, and a refused write leav
 }
 
 test "a note that's older than one she was handed is behind, and doesn't lower her mark" {
-  scenario = """
-    writer lab
-    mirror home
-    link lab home 100ms
-    set jitter 0%
-    set sync 24h
-    set save 24h
+  lines = """
     reader ana at lab wants steady under 1m within 500ms, under 1m
-    at 1s edit lab quartz mounted
-    at 2s crash home for 1s
     at 11s edit lab quartz do not thaw
     at 12s read ana quartz
     at 13s crash lab for 1m
     at 14s read ana quartz
     at 15s read ana quartz
     """
-  expect_timeline(scenario, """
-    00:01.000  lab        saves quartz: "mounted"
-    00:02.000  home       crashes for 1s
-    00:03.000  home       restarts from its last save
+  expect_with_stale_home("100ms", lines, """
     00:11.000  lab        saves quartz: "do not thaw"
     00:12.000  ana #1     reads quartz
     00:12.000  ana #1       asks lab, expecting wish 1 (age 1ms, delay 2ms)
@@ -198,8 +165,7 @@ test "a steady reply of unknown age outranks a fresher one that's behind" {
     writer lab
     writer home
     link lab home 100ms
-    set jitter 0%
-    set sync 24h
+    {scripted_pulls}
     set save 24h
     reader ana at home wants steady under 1m within 1s, steady any within 1s, under 1m
     at 1s edit lab quartz mounted
@@ -234,8 +200,7 @@ test "a read goes by the mark as it was when the read began" {
     writer lab
     mirror home
     link lab home 100ms
-    set jitter 0%
-    set sync 24h
+    {scripted_pulls}
     set save 24h
     reader ana at home wants steady any within 500ms, any
     at 2s crash home for 1s
@@ -265,27 +230,16 @@ test "a read goes by the mark as it was when the read began" {
 }
 
 test "after a reply that's behind, the mark's site is asked before a quicker mirror" {
-  scenario = """
-    writer lab
-    mirror home
+  lines = """
     mirror cloud
-    link lab home 200ms
     link home cloud 100ms
     link lab cloud 50ms
-    set jitter 0%
-    set sync 24h
-    set save 24h
     reader ana at home wants steady under 1m within 500ms, any
-    at 1s edit lab quartz mounted
-    at 2s crash home for 1s
     at 4s crash cloud for 1s
     at 11s write ana lab quartz cracked
     at 12s read ana quartz
     """
-  expect_timeline(scenario, """
-    00:01.000  lab        saves quartz: "mounted"
-    00:02.000  home       crashes for 1s
-    00:03.000  home       restarts from its last save
+  expect_with_stale_home("200ms", lines, """
     00:04.000  cloud      crashes for 1s
     00:05.000  cloud      restarts from its last save
     00:11.000  lab        saves quartz for ana: "cracked"
