@@ -1,6 +1,6 @@
 // These tests run the real main on a simulated machine, for its options, refusals and totals. Whole
 // timelines are in src/timelines, by topic.
-import server/scenarios { CommandResult, run_command }
+import server/scenarios { CommandResult, run_command, write_file }
 
 // This has each kind of fault, and reads that meet each wish or fail.
 const eventful = """
@@ -59,6 +59,43 @@ test "a false label is pointed out, and makes the exit code 1" with scenarios {
   })
 }
 
+test "a clock that's ahead by more than the skew gives a false label" with scenarios {
+  scenario = """
+    writer lab
+    mirror home
+    link lab home 100ms
+    set jitter 0%
+    set sync 24h
+    set save 24h
+    clock lab ahead 5s
+    reader ana at home wants under 8s within 50ms
+    at 1s edit lab quartz mounted
+    at 2s crash home for 1s
+    at 4s edit lab quartz do not thaw
+    at 13s read ana quartz
+    """
+  printed = """
+    00:01.000  lab        saves quartz: "mounted"
+    00:02.000  home       crashes for 1s
+    00:03.000  home       restarts from its last save
+    00:04.000  lab        saves quartz: "do not thaw"
+    00:13.000  ana #1     reads quartz
+    00:13.000  ana #1       asks home, expecting wish 1 (age 1.902s, delay 2ms)
+    00:13.002  ana #1     MET wish 1, notes under 8s old within 50ms, from home (age 4.902s, delay 2ms): "mounted" [audit: lacks an edit made 9.002s ago] [audit: FALSE LABEL]
+
+    reader  promise met                        reads  slowest
+    ana     1. notes under 8s old within 50ms      1      2ms
+    ana     none: the read failed                  0        -
+
+    network: 0 of 12 messages lost
+    audit: 1 of 1 labels false
+    """
+  with_tool(() => {
+    expect run_command("-", input: scenario)
+      == CommandResult { exit_code: 1, stdout: "{printed}\n" }
+  })
+}
+
 test "a false age is pointed out too, though the wish was for any notes" with scenarios {
   with_tool(() => {
     result = run_command("-", input: """
@@ -108,6 +145,37 @@ test "the totals show the slowest read, which needn't be the last" with scenario
   })
 }
 
+test "the totals count each wish, and patience applies to a reader above it" with scenarios {
+  scenario = """
+    # Home hears the lab once, at 3.2s, and then ages.
+    writer lab
+    mirror home
+    link lab home 100ms
+
+    set jitter 0%
+    set sync 24h
+    set save 24h
+    reader ana at home wants under 20s within 50ms, under 40s
+    set patience 150ms
+    at 1s edit lab quartz mounted
+    at 2s crash home for 1s
+    every 10s from 11s to 51s read ana quartz
+    """
+  printed = """
+    reader  promise met                          reads  slowest
+    ana     1. notes under 20s old within 50ms       2      2ms
+    ana     2. notes under 40s old within 150ms      2      2ms
+    ana     none: the read failed                    1    150ms
+
+    network: 0 of 38 messages lost
+    audit: 0 of 4 labels false
+    """
+  with_tool(() => {
+    write_file("night.txt", scenario)
+    expect run_command("night.txt --quiet") == CommandResult { stdout: "{printed}\n" }
+  })
+}
+
 test "the built-in scenario runs the same way for the same seed" with scenarios {
   with_tool(() => {
     first = run_command("--seed 7")
@@ -151,6 +219,8 @@ test "a scenario that can't be used is refused before anything runs" with scenar
     expect run_command("-", input: [0xff]) == refusal("the scenario isn't UTF-8")
     expect run_command("-", input: "writer lab\nat 0s edit lab a b\nat 1s crash moon for 1s")
       == refusal("line 3: no site above this line is called moon")
+    expect run_command("-", input: "writer lab\nset patience 1s\n\nset patience 2s\n")
+      == refusal("line 4: patience is already set")
   })
 }
 

@@ -71,3 +71,38 @@ test "a replica that was down for a save makes it up after its first news" {
     audit: 0 of 1 labels false
     """)
 }
+
+test "overlapping crashes end with the last, and a tie goes to the writer declared later" {
+  scenario = """
+    writer lab
+    writer home
+    link lab home 100ms
+    {scripted_pulls}
+    set save 24h
+    reader ana at lab wants any within 1s
+    at 1s edit home quartz do  not   thaw
+    at 1s edit lab quartz thaw it
+    at 2s crash lab for 2s
+    at 3s crash lab for 2s
+    at 4.5s edit lab quartz thawed
+    at 11s read ana quartz
+    """
+  expect_timeline(scenario, """
+    00:01.000  home       saves quartz: "do not thaw"
+    00:01.000  lab        saves quartz: "thaw it"
+    00:02.000  lab        crashes for 2s
+    00:03.000  lab        crashes for 2s
+    00:04.500  lab        is down, so an edit to quartz is REFUSED
+    00:05.000  lab        restarts from its last save
+    00:11.000  ana #1     reads quartz
+    00:11.000  ana #1       asks lab, expecting wish 1 (age 4.902s, delay 2ms)
+    00:11.002  ana #1     MET wish 1, any notes within 1s, from lab (age 5.902s, delay 2ms): "do not thaw"
+
+    reader  promise met             reads  slowest
+    ana     1. any notes within 1s      1      2ms
+    ana     none: the read failed       0        -
+
+    network: 0 of 12 messages lost
+    audit: 0 of 1 labels false
+    """)
+}

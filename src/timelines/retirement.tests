@@ -219,3 +219,44 @@ test "a replica that's down knows of a retirement, and a crash doesn't undo it" 
     audit: 0 of 2 labels false
     """)
 }
+
+test "a retired writer ages a replica that lacks its last edit, until that's pulled" {
+  scenario = """
+    writer lab
+    writer osaka
+    link lab osaka 100ms
+    {scripted_pulls}
+    set save 24h
+    reader ana at lab wants under 10s within 50ms, any within 50ms
+    at 1s edit osaka quartz mounted
+    at 2s crash lab for 1s
+    at 4s edit osaka quartz do not thaw
+    at 5s retire osaka
+    at 21s read ana quartz
+    at 22s crash lab for 1s
+    at 41s read ana quartz
+    """
+  expect_timeline(scenario, """
+    00:01.000  osaka      saves quartz: "mounted"
+    00:02.000  lab        crashes for 1s
+    00:03.000  lab        restarts from its last save
+    00:04.000  osaka      saves quartz: "do not thaw"
+    00:05.000  osaka      retires as a writer
+    00:21.000  ana #1     reads quartz
+    00:21.000  ana #1       asks lab, expecting wish 2 (age 16.902s, delay 2ms)
+    00:21.002  ana #1     MET wish 2, any notes within 50ms, from lab (age 17.902s, delay 2ms): "mounted" [audit: lacks an edit made 17.002s ago]
+    00:22.000  lab        crashes for 1s
+    00:23.000  lab        restarts from its last save
+    00:41.000  ana #2     reads quartz
+    00:41.000  ana #2       asks lab, expecting wish 1 (age 1ms, delay 2ms)
+    00:41.002  ana #2     MET wish 1, notes under 10s old within 50ms, from lab (age 1ms, delay 2ms): "do not thaw"
+
+    reader  promise met                         reads  slowest
+    ana     1. notes under 10s old within 50ms      1      2ms
+    ana     2. any notes within 50ms                1      2ms
+    ana     none: the read failed                   0        -
+
+    network: 0 of 28 messages lost
+    audit: 0 of 2 labels false
+    """)
+}

@@ -76,3 +76,41 @@ test "a reply that's about to be too old doesn't shut out a better one" {
     audit: 0 of 1 labels false
     """)
 }
+
+test "a useless reply on the first wish's deadline doesn't shut out a good one" {
+  scenario = """
+    writer lab
+    mirror home
+    mirror cloud
+    link lab home 50ms
+    link home cloud 99ms
+    {scripted_pulls}
+    set save 24h
+    reader ana at home wants under 1m within 382ms, any
+    at 1s edit lab quartz mounted
+    at 12s slow lab home by 200ms for 5ms
+    at 12s slow lab home by 82ms for 5ms
+    at 12s read ana quartz
+    """
+  expect_timeline(scenario, """
+    00:01.000  lab        saves quartz: "mounted"
+    00:12.000  network    slows the link between lab and home by 200ms for 5ms
+    00:12.000  network    slows the link between lab and home by 82ms for 5ms
+    00:12.000  ana #1     reads quartz
+    00:12.000  ana #1       asks lab, expecting wish 1 (age 50ms, delay 100ms)
+    00:12.182  ana #1       has no reply from lab in time
+    00:12.182  ana #1       asks home, expecting wish 2 (age unknown, delay 2ms)
+    00:12.184  ana #1       is disappointed by home: no wish (age unknown, delay 184ms)
+    00:12.184  ana #1       asks cloud, expecting wish 2 (age unknown, delay 198ms)
+    00:12.382  ana #1       is disappointed by cloud: no wish (age unknown, delay 382ms)
+    00:12.382  ana #1     MET wish 1, notes under 1m old within 382ms, from lab (age 50ms, delay 382ms): "mounted"
+
+    reader  promise met                         reads  slowest
+    ana     1. notes under 1m old within 382ms      1    382ms
+    ana     2. any notes within 10s                 0        -
+    ana     none: the read failed                   0        -
+
+    network: 0 of 18 messages lost
+    audit: 0 of 1 labels false
+    """)
+}
