@@ -1,6 +1,24 @@
 #!/bin/sh
-# Runs the built program through a day of work at twelve sites, with losses and crashes.
+# Runs the built program through five versions of a day of work at twelve sites. Three have losses
+# and crashes, and the other two have a slow link and a limit on their time.
 set -e
+
+reads=207360
+
+# Leaves the timeline in `out`, and expects that no label was false and that every read ended once.
+run_with_trouble() {
+  "$PROGRAM" "$1" --loss 20 --crashes 500 > out
+  grep -q '^audit: 0 of .* labels false$' out
+  test "$(grep -c '  reads sample' out)" = $reads
+  test "$(grep -c -e '  MET wish' -e '  FAILED after' out)" = $reads
+}
+
+# Expects the plain day with one more line to take seconds, and every read to get a true label.
+run_quickly_with() {
+  { cat day; echo "$1"; } > slowed
+  timeout 25 "$PROGRAM" slowed --quiet > out
+  grep -q '^audit: 0 of 207,360 labels false$' out
+}
 
 sites=$(seq 0 11)
 {
@@ -17,12 +35,8 @@ sites=$(seq 0 11)
   echo "set duplicates 5%"
 } > day
 
-"$PROGRAM" day --loss 20 --crashes 500 > out
-grep -q '^audit: 0 of .* labels false$' out
-
-# Every read ended once, and each kind of ending happened.
-test "$(grep -c '  reads sample' out)" = 207360
-test "$(grep -c -e '  MET wish' -e '  FAILED after' out)" = 207360
+# The plain day has each kind of ending.
+run_with_trouble day
 grep -q 'MET wish 1' out
 grep -q 'MET wish 2' out
 grep -q 'FAILED after' out
@@ -30,14 +44,12 @@ grep -q 'FAILED after' out
 # The same day, but the readers make the edits and want steady notes first.
 sed -e 's/wants under/wants steady under/' \
   -e 's/edit site\([0-9]*\)/write reader\1 site\1/' day > steady
-"$PROGRAM" steady --loss 20 --crashes 500 > out
-grep -q '^audit: 0 of .* labels false$' out
-test "$(grep -c -e '  MET wish' -e '  FAILED after' out)" = 207360
+run_with_trouble steady
 grep -q 'MET wish 1, steady' out
 grep -q 'MET wish 2.*, behind)' out
 test "$(grep -c 'MET wish 1.*, behind)' out)" = 0
 
-# The first day again, but half of the writers retire at noon and are switched off an hour later.
+# The plain day again, but half of the writers retire at noon and are switched off an hour later.
 {
   cat day
   for i in $(seq 6 11); do
@@ -45,27 +57,15 @@ test "$(grep -c 'MET wish 1.*, behind)' out)" = 0
     echo "at 13h crash site$i for 12h"
   done
 } > retiring
-"$PROGRAM" retiring --loss 20 --crashes 500 > out
-grep -q '^audit: 0 of .* labels false$' out
-test "$(grep -c -e '  MET wish' -e '  FAILED after' out)" = 207360
+run_with_trouble retiring
 test "$(grep -c 'has retired, so' out)" = 25920
 grep -q '^1439:.*MET wish 1' out
 
-# One very slow link has hours of news on its way at once. That takes a few seconds too.
-{
-  cat day
-  echo "at 1h slow site0 site1 by 3h for 20h"
-} > very-slow
-timeout 25 "$PROGRAM" very-slow --quiet > out
-grep -q '^audit: 0 of 207,360 labels false$' out
+# One very slow link has hours of news on its way at once.
+run_quickly_with "at 1h slow site0 site1 by 3h for 20h"
 
-# So does a link that gets steadily slower, though 86,400 slowdowns overlap by the end.
-{
-  cat day
-  echo "every 1s from 0s to 24h slow site0 site1 by 1ms for 24h"
-} > slowing
-timeout 25 "$PROGRAM" slowing --quiet > out
-grep -q '^audit: 0 of 207,360 labels false$' out
+# A link gets steadily slower, and 86,400 slowdowns overlap by the end.
+run_quickly_with "every 1s from 0s to 24h slow site0 site1 by 1ms for 24h"
 
 # The built-in scenario needs no file.
 "$PROGRAM" --quiet | grep -q '^audit: 0 of 9 labels false$'
