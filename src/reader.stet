@@ -189,8 +189,11 @@ pub fn Reader.receive(edit self, request: Request, sent: Reply, now: Millis) -> 
     actions.push(:note_disappointment(reply.source, evidence, rank))
   }
 
-  next = pending.step_after_reply(request.id, edit @known, edit actions, now)
-  actions.push(@wait_or_finish(request.id, next))
+  match pending.step_after_reply(request.id, edit @known, edit actions, now) {
+    :wait(until) => actions.push(pending.set_timer(until))
+    :done(outcome) => actions.push(@finish(request.id, outcome))
+  }
+
   actions
 }
 
@@ -264,14 +267,18 @@ fn Reader.advance(edit self, id: ReadId, now: Millis) -> List<Action> {
 
   edit pending = @pending.get(id) else panic("only a pending read is advanced")
   var actions = List<Action>()
-  next = pending.step(id, edit @known, edit actions, now)
-  actions.push(@wait_or_finish(id, next))
+  match pending.step(id, edit @known, edit actions, now) {
+    :wait(until) => actions.push(pending.set_timer(until))
+    :done(outcome) => actions.push(@finish(id, outcome))
+  }
+
   actions
 }
 
 // Gives up on the replies that are overdue, and sends the requests that are due. It's left to the
-// caller to wait or to finish, as the result says.
-fn Pending.step(
+// caller to wait or to finish, as the result says. It's inline because long reads run it millions
+// of times.
+inline fn Pending.step(
   edit self,
   id: ReadId,
   edit known: List<Estimate>,
@@ -320,22 +327,14 @@ fn Pending.step_after_reply(
   if next is :done(outcome) and not is_first_wish(outcome) { after_other_replies } else { next }
 }
 
-// Returns the action that ends each step of a read.
-fn Reader.wait_or_finish(edit self, id: ReadId, take next: Next) -> Action {
-  match next {
-    :wait(until) => {
-      edit pending = @pending.get(id) else panic("only a pending read waits")
-      pending.set_timer(until)
-    }
-    :done(outcome) => {
-      _ = @pending.swap_remove(id)
-      if outcome is :met(delivery) and delivery.note is some(note) {
-        feeds.keep_if_winner(edit @marks, note)
-      }
-
-      :finish(outcome)
-    }
+// Ends a read, and raises the mark to the note that's handed over.
+fn Reader.finish(edit self, id: ReadId, take outcome: Outcome) -> Action {
+  _ = @pending.swap_remove(id)
+  if outcome is :met(delivery) and delivery.note is some(note) {
+    feeds.keep_if_winner(edit @marks, note)
   }
+
+  :finish(outcome)
 }
 
 fn Pending.set_timer(edit self, time: Millis) -> Action {
