@@ -7,7 +7,7 @@
 part of search
 
 // Until then, this request holds up the other replicas. Hurrying only ever makes it earlier.
-fn Attempt.fall_back_at(self) -> Millis { @hurried_to else @usual_wait_until }
+fn Attempt.fall_back_at(self) -> Millis { min(@usual_wait_until, @hurried_to) }
 
 // The usual wait ends when the reply is due, or sooner for a long shot or for another's sake.
 fn Search.usual_wait_until(

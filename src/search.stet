@@ -37,9 +37,9 @@ type Attempt {
 
   // From these, src/fallback.stet works out how long it holds up the other replicas.
   usual_wait_until: Millis,
-  hurried_to: Millis? = none,
-  is_first_round: Bool,  // whether it was sent as the read began
-  expected_at: Millis?,  // when its reply should come, with no margin
+  hurried_to: Millis = Int.max_value(),  // never, until the read is hurried
+  is_first_round: Bool,                  // whether it was sent as the read began
+  expected_at: Millis?,                  // when its reply should come, with no margin
 }
 
 // A replica to ask, and the highest wish that it's expected to meet.
